@@ -1,0 +1,67 @@
+// A rectangle of values, with one for each cell of the map.
+import parallel
+
+// A cell's place, counted from 0 at the top left. It may be off the map.
+pub data Spot { column: Int, row: Int }
+
+// The four cells that share a side with this one. Cells that only touch at a corner don't count.
+pub fn Spot.neighbors(self) -> [Spot; 4] {
+  [
+    Spot { column: @column - 1, row: @row },
+    Spot { column: @column + 1, row: @row },
+    Spot { column: @column, row: @row - 1 },
+    Spot { column: @column, row: @row + 1 },
+  ]
+}
+
+pub type Grid<T: Plain> { pub readonly columns: Size, lines: List<List<T>> }
+  claim every line in @lines { line.size == @columns }
+
+pub fn Grid.filled_by<T: Plain>(columns: Size, rows: Size, value: pure fn(Spot) -> T) -> Grid<T> {
+  lines =
+    parallel.filled_by(rows, row => List.filled_by(columns, column => value(Spot { column, row })))
+  Grid { columns, lines }
+}
+
+pub fn Grid.rows(self) -> Size { @lines.size }
+
+pub fn Grid.has(self, spot: Spot) -> Bool {
+  0 <= spot.column < @columns and 0 <= spot.row < @rows()
+}
+
+pub fn Grid.at(self, spot: Spot) -> T {
+  require @has(spot)
+
+  @lines[spot.row][spot.column]
+}
+
+pub fn Grid.get(self, spot: Spot) -> T? {
+  if @has(spot) { @at(spot) } else { none }
+}
+
+pub fn Grid.set(edit self, spot: Spot, value: T) {
+  require @has(spot)
+
+  @lines[spot.row][spot.column] = value
+}
+
+// Makes a grid of the same size, from each cell's place and value.
+pub fn Grid.map<T: Plain, U: Plain>(self, value: pure fn(Spot, T) -> U) -> Grid<U> {
+  Grid.filled_by(@columns, @rows(), spot => value(spot, @at(spot)))
+}
+
+// Visits the cells in reading order.
+pub fn Grid.for_each(self, visit: fn(Spot, T)) {
+  for row, line in @lines {
+    for column, value in line { visit(Spot { column, row }, value) }
+  }
+}
+
+test "a grid is indexed by column and row, and has nothing beyond its edges" {
+  var grid = Grid.filled_by(3, 2, spot => 10 * spot.row + spot.column)
+  grid.set(Spot { column: 0, row: 1 }, 99)
+  var values = List<Int>()
+  grid.map((_, value) => value + 1).for_each((_, value) => values.push(value))
+  expect values == [1, 2, 3, 100, 12, 13]
+  expect Spot { column: 2, row: 0 }.neighbors().map(spot => grid.get(spot)) == [1, none, none, 12]
+}
