@@ -1,0 +1,86 @@
+// These compare the model with what physics says that waves do.
+import ./fjord { Terrain }
+import ./samples { fjord_of, spot }
+
+// Starts a smooth hump of water 1 m high, at rest across a channel that's one cell wide. It splits
+// into two crests of 0.5 m.
+fn channel_with_hump(line: Text, center: Int) -> Waves {
+  var waves = Waves.calm(fjord_of([line]))
+  waves.heights = waves.heights.map((at, _) => (-(F64(at.column - center) / 8.0).powi(2)).exp())
+  waves.previous_heights = waves.heights
+  waves
+}
+
+fn Waves.run_for(edit self, seconds: F64) {
+  for _ in 0..(seconds / @time_step).round().to_int_clamped() { @advance() }
+}
+
+// Whether the highest water in columns `from..to` is at this column and height.
+fn Waves.has_crest(self, from: Int, to: Int, column: Int, height: F64) -> Bool {
+  var top = spot(from, 0)
+  for other in from..to {
+    if @heights.at(spot(other, 0)) > @heights.at(top) { top = spot(other, 0) }
+  }
+
+  (top.column - column).abs() <= 1 and @heights.at(top).is_near(height, 0.02)
+}
+
+test "the time step comes from the deepest water, wherever that is" {
+  expect time_step(fjord_of(["sss"])).is_near(0.65, 1e-12)
+  expect time_step(fjord_of(["ss#."])).is_near(0.325, 1e-12)
+  expect time_step(fjord_of(["ss", "s~"])).is_near(0.325, 1e-12)
+}
+
+test "a crest travels at the square root of gravity times depth" {
+  var deep = channel_with_hump(".".repeat(300), 150)
+  var shallow = channel_with_hump("s".repeat(300), 150)
+  deep.run_for(50.0)
+  shallow.run_for(50.0)
+  expect deep.has_crest(150, 300, column: 250, height: 0.5)
+  expect shallow.has_crest(150, 300, column: 200, height: 0.5)
+}
+
+test "where the speed halves, a crest grows by a third, and a third of it turns back" {
+  var waves = channel_with_hump(".".repeat(200) + "s".repeat(100), 150)
+  waves.run_for(50.0)
+  expect waves.has_crest(200, 300, column: 225, height: 0.5 * 4.0 / 3.0)
+  expect waves.has_crest(100, 200, column: 149, height: 0.5 / 3.0)
+}
+
+test "rock, glacier and the map's edge send a crest back whole" {
+  var waves = channel_with_hump(".".repeat(200) + each("#", "*", ""), 150)
+  waves.run_for(50.0)
+  expect waves.has_crest(100, 200, column: 149, height: 0.5)
+}
+
+// Six columns of any terrain, including neighbors whose depths differ as much as they can.
+fn random_fjord(cell_size: Measure, cells: [Terrain]) -> Fjord {
+  terrain =
+    Grid.filled_by(6, cells.size / 6 + 1, at => cells.get(6 * at.row + at.column) else :rock)
+  Fjord { cell_size, terrain }
+}
+
+test "the sharpest disturbance stays bounded on any map" (
+  cell_size: Measure,
+  cells: List<Terrain>,
+) {
+  fjord = random_fjord(cell_size, cells)
+  var waves = Waves.calm(fjord)
+
+  // A checkerboard is the first pattern to blow up when a time step is too long.
+  waves.heights = fjord.terrain.map((at, cell) => {
+    if cell.is_water() { F64((at.column + at.row) % 2) } else { 0.0 }
+  })
+
+  waves.previous_heights = waves.heights
+  for _ in 0..100 { waves.advance() }
+  waves.heights.for_each((_, height) => { expect height.abs() < 10.0 })
+}
+
+test "a checkerboard stays bounded over a wide stretch of the deepest water" {
+  var waves = Waves.calm(fjord_of(List.filled(20, ".".repeat(20))))
+  waves.heights = waves.heights.map((at, _) => F64((at.column + at.row) % 2))
+  waves.previous_heights = waves.heights
+  for _ in 0..500 { waves.advance() }
+  waves.heights.for_each((_, height) => { expect height.abs() < 3.0 })
+}
