@@ -7,7 +7,6 @@ import ./samples { fjord_of, spot }
 fn channel_with_hump(line: Text, center: Int) -> Waves {
   var waves = Waves.calm(fjord_of([line]))
   waves.heights = waves.heights.map((at, _) => (-(F64(at.column - center) / 8.0).powi(2)).exp())
-  waves.previous_heights = waves.heights
   waves
 }
 
@@ -53,6 +52,23 @@ test "rock, glacier and the map's edge send a crest back whole" {
   expect waves.has_crest(100, 200, column: 149, height: 0.5)
 }
 
+// The sea is at the right end of a channel between two cliffs, so waves meet it head on.
+fn tallest_wave_left_by(sea_columns: Int) -> F64 {
+  cliff = "#".repeat(60 + sea_columns)
+  var waves = Waves.calm(fjord_of([cliff, ".".repeat(60) + "~".repeat(sea_columns), cliff]))
+  waves.heights = waves.heights.map((at, _) => (-(F64(at.column - 30) / 5.0).powi(2)).exp())
+  waves.run_for(70.0)
+  var tallest = 0.0
+  waves.heights.for_each((at, height) => if at.column < 60 { tallest = max(tallest, height.abs()) })
+  tallest
+}
+
+test "the open sea sends back almost nothing, whether it's wide or thin" {
+  expect tallest_wave_left_by(sea_columns: 0) > 0.45
+  expect tallest_wave_left_by(sea_columns: each(1, 5)) < 0.05  // The edge does most of the work.
+  expect tallest_wave_left_by(sea_columns: each(20, 60)) < 0.005
+}
+
 // Six columns of any terrain, including neighbors whose depths differ as much as they can.
 fn random_fjord(cell_size: Measure, cells: [Terrain]) -> Fjord {
   terrain =
@@ -72,7 +88,6 @@ test "the sharpest disturbance stays bounded on any map" (
     if cell.is_water() { F64((at.column + at.row) % 2) } else { 0.0 }
   })
 
-  waves.previous_heights = waves.heights
   for _ in 0..100 { waves.advance() }
   waves.heights.for_each((_, height) => { expect height.abs() < 10.0 })
 }
@@ -80,7 +95,6 @@ test "the sharpest disturbance stays bounded on any map" (
 test "a checkerboard stays bounded over a wide stretch of the deepest water" {
   var waves = Waves.calm(fjord_of(List.filled(20, ".".repeat(20))))
   waves.heights = waves.heights.map((at, _) => F64((at.column + at.row) % 2))
-  waves.previous_heights = waves.heights
   for _ in 0..500 { waves.advance() }
   waves.heights.for_each((_, height) => { expect height.abs() < 3.0 })
 }
