@@ -10,3 +10,24 @@ pub fn fjord_of(lines: [Text]) -> Fjord {
   shallow: Measure = 100.0 / 9.81
   Fjord.parse(10.0, Map.of_pairs([(".", deep), ("~", deep), ("s", shallow)]), lines)
 }
+
+// A small scene, with a lake whose corner touches the fjord's, and a marker in each.
+pub const cove = """
+  \{
+    "cell_size": 10, "duration": 12, "frames": 3, "arrival_height": 0.05,
+    "splashes": [\{"column": 1, "row": 1, "time": 2, "volume": 300, "period": 4}],
+    "markers": [
+      \{"name": "Buoy", "column": 9, "row": 1},
+      \{"name": "Lake", "column": 6, "row": 4}
+    ],
+    "depths": \{".": 40, "s": 10, "~": 40},
+    "map": [
+      "*...........~~",
+      "*...........~~",
+      "*sssss......~~",
+      "#sssss########",
+      "######sss#####",
+      "######sss#####"
+    ]
+  }
+  """
