@@ -1,6 +1,8 @@
-// Maps for the tests of several modules.
+// Maps and scenes for the tests of several modules.
+import json
 import ./fjord { Fjord, Measure }
 import ./grid { Spot }
+import ./scene { Marker, Scene, Splash }
 
 pub fn spot(column: Int, row: Int) -> Spot { Spot { column, row } }
 
@@ -31,3 +33,24 @@ pub const cove = """
     ]
   }
   """
+
+// A scene on a map like `fjord_of`'s. A block of ice falls on each of `splashes` after 1 s.
+pub fn scene_of(lines: [Text], splashes: [Spot], markers: [Spot], duration: Int) -> Scene {
+  ice = splashes.map(at => Splash {
+    column: at.column,
+    row: at.row,
+    time: 1.0,
+    volume: 2000.0,
+    period: 8.0,
+  })
+
+  floats = markers.map(at => Marker { name: "Buoy", column: at.column, row: at.row })
+  Scene.parse("""
+    \{
+      "cell_size": 10, "duration": {duration}, "frames": 4, "arrival_height": 0.01,
+      "splashes": {json.encode(ice)}, "markers": {json.encode(floats)},
+      "depths": \{".": {400.0 / 9.81}, "~": {400.0 / 9.81}, "s": {100.0 / 9.81}},
+      "map": {json.encode(lines)}
+    }
+    """)
+}

@@ -74,6 +74,7 @@ data Outflow { east: F64, south: F64 }
 // The water at one step.
 pub type Waves {
   pub readonly time_step: F64,
+  pub readonly step: Int = 0,
   beds: Grid<Bed>,
   pub readonly heights: Grid<F64>,  // in meters above the calm level
   outflows: Grid<Outflow>,
@@ -122,6 +123,7 @@ fn Waves.next_height(self, spot: Spot, height: F64) -> F64 {
 pub fn Waves.advance(edit self) {
   @outflows = @outflows.map((spot, outflow) => @next_outflow(spot, outflow))
   @heights = @heights.map((spot, height) => @next_height(spot, height))
+  @step += 1
 }
 
 // Raises one cell of water.

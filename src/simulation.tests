@@ -1,0 +1,90 @@
+import ./grid { Spot }
+import ./samples { cove, scene_of, spot }
+
+fn arrival_times(scene: Scene) -> List<F64> {
+  measured = survey(scene)
+  measured.traces.map(trace => F64(trace.arrival else panic("no arrival")) * measured.time_step)
+}
+
+test "an arrival is the first step above the level, and a tie or a trough isn't one" {
+  expect first_step_above([0.0, -9.0, 1.0, 1.5, 0.0, 3.0], 1.0) == 3
+  expect first_step_above([0.0, -9.0, 1.0], 1.0) is none
+  expect first_step_above([], 1.0) is none
+}
+
+test "a trace has its marker's height at each step up to the end of the scene" {
+  scene = Scene.parse(cove)
+  measured = survey(scene)
+  var water = Waves.calm(scene.fjord), buoy = List<F64>()
+  while F64(water.step) * water.time_step <= 12.0 {
+    buoy.push(water.heights.at(spot(9, 1)))
+    advance(edit water, scene)
+  }
+
+  expect measured.time_step == water.time_step
+  expect measured.traces[0].heights == buoy
+  expect measured.traces[0].arrival is not none
+  expect measured.traces[1] == Trace { heights: buoy.map(_ => 0.0), arrival: none }
+}
+
+test "a closed pool ends up higher by just the volume of the ice" {
+  scene = scene_of(["..s#", "s...", "#ss."], [spot(0, 0), spot(2, 2), spot(2, 2)], [], 40)
+  var water = Waves.calm(scene.fjord), volume = 0.0
+  for _ in 0..100 { advance(edit water, scene) }
+  water.heights.for_each((_, height) => volume += height * 100.0)
+  expect volume.is_near(3.0 * 2000.0, 1e-6)
+}
+
+test "a ring spreads at the same speed in every direction" {
+  markers = [spot(70, 40), spot(10, 40), spot(40, 70), spot(40, 10), spot(58, 64), spot(16, 22)]
+  times = arrival_times(scene_of(List.filled(81, ".".repeat(81)), [spot(40, 40)], markers, 20))
+
+  // They're all 300 m away. That takes 15 s, after the ice has fallen at 1 s and begun to sink.
+  expect times.all(time => 16.0 < time < 17.5 and time.is_near(times[0], 0.33))
+}
+
+test "waves bend, and so get to a spot in the shallows sooner than a straight line would" {
+  lines = List.filled(6, ".".repeat(100)) + List.filled(24, "s".repeat(100))
+  [time] = arrival_times(scene_of(lines, [spot(5, 5)], [spot(85, 25)], 70)) else panic("one marker")
+
+  // The straight line takes 82 s. By Snell's law, the quickest path stays in the deep water and
+  // then turns 60 degrees, which takes 40 s + 195 m * cos(30) / 10 m/s = 56.9 s.
+  expect 1.0 + 56.9 < time < 1.0 + 56.9 + 4.0
+}
+
+table Cell | symbol: Str {
+  rock     | "#"
+  glacier  | "*"
+  deep     | "."
+  shallow  | "s"
+  sea      | "~"
+}
+
+// A slow and obvious search for the water that a boat could reach from the top left corner.
+fn reachable(scene: Scene) -> Set<Spot> {
+  var reached = Set.of([spot(0, 0)])
+  for _ in 0..25 {
+    for at in reached.keys() {
+      for (across, down) in [(-1, 0), (1, 0), (0, -1), (0, 1)] {
+        next = spot(at.column + across, at.row + down)
+        if scene.fjord.is_water(next) { reached.add(next) }
+      }
+    }
+  }
+
+  reached
+}
+
+test "waves reach all the water that a boat could, and nothing else" (cells: [Cell; 24]) {
+  symbols = "." + cells.map(cell => cell.symbol).join("")
+  lines = List.filled_by(5, row => "{symbols[5 * row..5 * row + 5]}")
+  scene = scene_of(lines, [spot(0, 0)], [], 10)
+  var water = Waves.calm(scene.fjord), moved = Set<Spot>()
+  for _ in 0..30 {
+    advance(edit water, scene)
+    water.heights.for_each((at, height) => if height != 0.0 { moved.add(at) })
+    if F64(water.step) * water.time_step <= 1.0 { expect moved.is_empty() }
+  }
+
+  expect moved == reachable(scene)
+}
