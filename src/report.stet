@@ -1,0 +1,30 @@
+// Puts a survey into words.
+import printf
+import ./scene { Scene }
+import ./simulation { Survey, Trace }
+
+// Rounds to three significant digits, but never drops a whole unit.
+pub fn rounded(value: F64) -> Text {
+  if value == 0.0 { return "0" }
+  value.to_fixed((2.0 - value.abs().log10().floor()).to_int_clamped(0, 12))
+}
+
+fn arrival_in_words(trace: Trace, time_step: F64) -> Text {
+  step = trace.arrival else return "no arrival"
+  "arrives at {rounded(F64(step) * time_step)} s (step {step})"
+}
+
+// A line about the time step, and then one for each marker.
+pub fn summary(scene: Scene, survey: Survey) -> Text {
+  var text = "Time step: {rounded(survey.time_step)} s\n"
+  for index, trace in survey.traces {
+    name = printf.replace_control_chars(scene.markers[index].name)
+    highest = trace.heights.max() else panic("a trace has step 0")
+    text.add("{name}: {arrival_in_words(trace, survey.time_step)}, highest {rounded(highest)} m\n")
+  }
+
+  text
+}
+
+expect [0.0, 0.0012345, 0.325, 6.825, 71.26, 1234.6].map(rounded)
+  == ["0", "0.00123", "0.325", "6.83", "71.3", "1235"]
