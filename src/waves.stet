@@ -13,7 +13,7 @@ const courant_number = 0.65
 // In meters per second.
 pub fn wave_speed(depth: F64) -> F64 { (gravity * depth).sqrt() }
 
-fn deepest_water(fjord: Fjord) -> Measure {
+pub fn deepest_water(fjord: Fjord) -> Measure {
   var deepest: Measure = 0.001
   fjord.terrain.for_each((_, cell) => {
     if cell.depth() > deepest { deepest = cell.depth() }
