@@ -1,23 +1,42 @@
 import cli
 import io
 import system
+import ./canvas { Canvas }
 import ./fjord { Mistake }
+import ./frame_files
+import ./map_view { MapView }
+import ./playback
 import ./report
 import ./scene { Scene }
 import ./simulation
 
+type Width = Int where 320 <= it <= 16384
+
 // Plays a scene of ice falling into a fjord, and prints when the waves arrive at each marker.
 data Options {
-  scene: cli.File,  // a JSON file with the map, the splashes and the markers
+  scene: cli.File,     // a JSON file with the map, the splashes and the markers
+  out: cli.File?,      // save the frames in this folder, in place of any that are there
+  width: Width = 960,  // of a frame, in pixels
 }
 
-Options is cli.Cli { scene as "SCENE" }
+Options is cli.Cli {
+  scene as "SCENE", out as "-o --out FOLDER", width as "--width PIXELS"
+}
 
 const exit_bad_input: u8 = 2
 const exit_lost_output: u8 = 3
 
 fn complain(exit_code: u8, message: Str) -> u8 {
   io.report(exit_code, "ripples: {system.unquoted_line(message)}")
+}
+
+fn save_frames(scene: Scene, width: Width, folder: Path) {
+  view = MapView.new(scene.fjord, width, width * 3 / 4)
+  frame_files.prepare(folder)
+  playback.for_each_frame(scene, (number, snapshot) => {
+    picture = Canvas { pixels: view.shade(scene.fjord, snapshot.heights, scene.arrival_height) }
+    frame_files.save(folder, number, scene.frames, picture.ppm())
+  })
 }
 
 fn main() -> u8 {
@@ -30,6 +49,12 @@ fn main() -> u8 {
   }
 
   survey = simulation.survey(scene)
+  if options.out is some(folder) {
+    save_frames(scene, options.width, folder.path()) catch e {
+      return complain(exit_lost_output, "{e}")
+    }
+  }
+
   io.write_stdout(report.summary(scene, survey)) catch e {
     return complain(exit_lost_output, "{e}")
   }

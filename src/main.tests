@@ -1,5 +1,5 @@
 // These tests run the real main on a simulated machine.
-import server/scenarios { CommandResult, run_command, write_file }
+import server/scenarios { CommandResult, read_file, read_file_bytes, run_command, write_file }
 import ./samples { cove }
 
 fn with_tool(commands: fn()) {
@@ -27,5 +27,32 @@ test "a missing or mistaken scene ends it with 2" with scenarios {
     expect run_command("x")
       == CommandResult { exit_code: 2, stderr: "ripples: markers[1]: column 6, row 3 is on land\n" }
     expect run_command("").exit_code == 2
+  })
+}
+
+test "it saves the frames in place of old ones, and leaves other files alone" with scenarios {
+  others = ["frame-0004.png", "frame-best.ppm", "frame-1.ppm", "my-frame-0004.ppm"]
+  with_tool(() => {
+    write_file("long.json", cove.replace(`"frames": 3`, `"frames": 4`))
+    expect run_command("long.json --out film --width 320").exit_code == 0
+    expect read_file_bytes("film/frame-0004.ppm") is not none
+    for name in others { write_file("film/{name}", "mine") }
+
+    expect run_command("cove.json --out film --width 320") == CommandResult { stdout: cove_summary }
+    for number in 1..=3 {
+      expect read_file_bytes("film/frame-000{number}.ppm") is some(ppm)
+        and ppm.starts_with("P6\n320 ")
+    }
+
+    expect read_file_bytes("film/frame-0004.ppm") is none
+    for name in others { expect read_file("film/{name}") == "mine" }
+  })
+}
+
+test "frames that can't be saved end it with 3" with scenarios {
+  with_tool(() => {
+    result = run_command("cove.json --out cove.json --width 320")
+    expect (result.exit_code, result.stdout) == (3, "")
+    expect read_file("cove.json") == cove
   })
 }
