@@ -1,0 +1,104 @@
+// Writes on a canvas in capital letters, which are made of lines so that they suit any size.
+import shading { Rgb, Vec2, vec2 }
+import unicode
+import ./canvas { Canvas }
+
+// Each word is one stroke, and each pair of digits in it is a point: x from 0 to 4, and then y,
+// from 2 at the top of a capital to 8 at the baseline. An unknown character is drawn as a box.
+table strokes(symbol: Char) -> Str {
+  ' '               => ""
+  'A'               => "082248 1636"
+  'B'               => "3544433202083847463505"
+  'C'               => "4332120307183847"
+  'D'               => "02224446280802"
+  'E'               => "42020848 0535"
+  'F'               => "420208 0535"
+  'G'               => "43321203071838474525"
+  'H'               => "0208 4248 0545"
+  'I'               => "1232 2228 1838"
+  'J'               => "4247381807"
+  'K'               => "0208 4206 1548"
+  'L'               => "020848"
+  'M'               => "0802264248"
+  'N'               => "08024842"
+  'O'               => "123243473818070312"
+  'P'               => "08023243443505"
+  'Q'               => "123243473818070312 2649"
+  'R'               => "08023243443505 2548"
+  'S'               => "433212030415354647381807"
+  'T'               => "0242 2228"
+  'U'               => "020718384742"
+  'V'               => "022842"
+  'W'               => "0218243842"
+  'X'               => "0248 4208"
+  'Y'               => "022542 2528"
+  'Z'               => "02420848"
+  'Æ'               => "082242 222848 1636 2545"
+  'Ø'               => "123243473818070312 0842"
+  'Ð'               => "12324347381812 0525"
+  'Þ'               => "0208 033344463707"
+  '0'               => "123243473818070312 2525"
+  '1'               => "132228 1838"
+  '2'               => "03123243440848"
+  '3'               => "03123243443525 354647381807"
+  '4'               => "38320646"
+  '5'               => "420204344547381807"
+  '6'               => "32120307183847463505"
+  '7'               => "024218"
+  '8'               => "15040312324344351506071838474635"
+  '9'               => "18384743321203041545"
+  '.'               => "2828"
+  ','               => "2819"
+  ':'               => "2424 2727"
+  '!'               => "2226 2828"
+  '?'               => "03123243442526 2828"
+  '-' or '–' or '—' => "1535"
+  '+'               => "0545 2327"
+  '/'               => "0842"
+  '('               => "32232738"
+  ')'               => "12232718"
+  '&'               => "4814132233340607182846"
+  '\'' or '’'       => "2223"
+  '\u{300}'         => "1021"  // This and the rest are accents: grave, acute, circumflex, diaeresis and ring.
+  '\u{301}'         => "3021"
+  '\u{302}'         => "112031"
+  '\u{308}'         => "1010 3030"
+  '\u{30a}'         => "2031221120"
+  else              => "0242480802"
+}
+
+const letter_height: F32 = 6.0
+const letter_pitch: F32 = 6.0
+
+// An accent is drawn over the letter before it.
+fn is_accent(symbol: Char) -> Bool { symbol is '\u{300}'..='\u{36f}' }
+
+fn symbols_of(text: Str) -> List<Char> { unicode.nfd(unicode.upper(text)).char_list() }
+
+// A text's `size` is the height of its capitals, in pixels.
+pub fn width_of(text: Str, size: F32) -> F32 {
+  F32(symbols_of(text).count(symbol => not is_accent(symbol))) * letter_pitch * size / letter_height
+}
+
+// The largest size, up to `size`, at which the text fits.
+pub fn size_to_fit(text: Str, size: F32, width: F32) -> F32 {
+  full_width = width_of(text, size)
+  if full_width <= width { size } else { size * width / full_width }
+}
+
+// `start` is at the text's left end, halfway up its capitals.
+pub fn write(edit canvas: Canvas, text: Str, start: Vec2, size: F32, paint: Rgb) {
+  scale = size / letter_height
+  var letters = 0
+  for symbol in symbols_of(text) {
+    if not is_accent(symbol) { letters += 1 }
+    origin = start + vec2(F32(letters - 1) * letter_pitch + 0.5, -5.0) * scale
+    for stroke in strokes(symbol).words() {
+      points = stroke.bytes.chunks(2)
+        .map(pair => origin + vec2(F32(pair[0] - '0'), F32(pair[1] - '0')) * scale)
+      for index in 1..points.size {
+        canvas.line(points[index - 1], points[index], 0.8 * scale, paint)
+      }
+    }
+  }
+}

@@ -1,0 +1,27 @@
+import shading { black, white }
+
+fn written(text: Str) -> List<u8> {
+  var canvas = Canvas.filled(40, 24, black)
+  write(edit canvas, text, vec2(0.0, 12.0), 12.0, white)
+  canvas.ppm()
+}
+
+test "every stroke is two or more points" (symbol: Char) {
+  for known in (" ABCDEFGHIJKLMNOPQRSTUVWXYZÆØÐÞ0123456789.,:!?-+/()&'{symbol}").chars {
+    for stroke in strokes(known).words() {
+      expect stroke.size >= 4 and stroke.size % 2 == 0 and stroke.bytes.all(byte => byte.is_digit())
+    }
+  }
+}
+
+test "letters and digits all look different, and an unknown one still shows" {
+  symbols = " ABCDEFGHIJKLMNOPQRSTUVWXYZÅÄÖÉÆØÐÞ0123456789氷".char_list()
+  expect Set.of(symbols.map(symbol => written("{symbol}"))).size == symbols.size
+  expect written("blå") == written("BLÅ")
+}
+
+test "an accent takes no room, and a long text shrinks to fit" {
+  expect width_of("Blå", 12.0) == 36.0
+  expect [100.0, 18.0].map(width => size_to_fit("Blå", 12.0, F32(width))) == [12.0, 6.0]
+  expect size_to_fit("", 12.0, 100.0) == 12.0
+}
