@@ -92,7 +92,7 @@ pub fn write(edit canvas: Canvas, text: Str, start: Vec2, size: F32, paint: Rgb)
   var letters = 0
   for symbol in symbols_of(text) {
     if not is_accent(symbol) { letters += 1 }
-    origin = start + vec2(F32(letters - 1) * letter_pitch + 0.5, -5.0) * scale
+    origin = start + vec2(F32(letters - 1) * letter_pitch + 1.0, -5.0) * scale
     for stroke in strokes(symbol).words() {
       points = stroke.bytes.chunks(2)
         .map(pair => origin + vec2(F32(pair[0] - '0'), F32(pair[1] - '0')) * scale)

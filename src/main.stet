@@ -1,16 +1,13 @@
 import cli
 import io
 import system
-import ./canvas { Canvas }
+import ./display { Display, Width }
 import ./fjord { Mistake }
 import ./frame_files
-import ./map_view { MapView }
 import ./playback
 import ./report
 import ./scene { Scene }
-import ./simulation
-
-type Width = Int where 320 <= it <= 16384
+import ./simulation { Survey }
 
 // Plays a scene of ice falling into a fjord, and prints when the waves arrive at each marker.
 data Options {
@@ -30,12 +27,11 @@ fn complain(exit_code: u8, message: Str) -> u8 {
   io.report(exit_code, "ripples: {system.unquoted_line(message)}")
 }
 
-fn save_frames(scene: Scene, width: Width, folder: Path) {
-  view = MapView.new(scene.fjord, width, width * 3 / 4)
+fn save_frames(scene: Scene, survey: Survey, width: Width, folder: Path) {
+  screen = Display.new(scene, survey, width)
   frame_files.prepare(folder)
   playback.for_each_frame(scene, (number, snapshot) => {
-    picture = Canvas { pixels: view.shade(scene.fjord, snapshot.heights, scene.arrival_height) }
-    frame_files.save(folder, number, scene.frames, picture.ppm())
+    frame_files.save(folder, number, scene.frames, screen.frame(snapshot).ppm())
   })
 }
 
@@ -50,7 +46,7 @@ fn main() -> u8 {
 
   survey = simulation.survey(scene)
   if options.out is some(folder) {
-    save_frames(scene, options.width, folder.path()) catch e {
+    save_frames(scene, survey, options.width, folder.path()) catch e {
       return complain(exit_lost_output, "{e}")
     }
   }

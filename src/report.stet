@@ -4,19 +4,26 @@ import ./scene { Scene }
 import ./simulation { Survey, Trace }
 
 // Rounds to three significant digits, but never drops a whole unit.
-pub fn rounded(value: F64) -> Text {
+fn rounded(value: F64) -> Text {
   if value == 0.0 { return "0" }
   value.to_fixed((2.0 - value.abs().log10().floor()).to_int_clamped(0, 12))
 }
 
+pub fn seconds(time: F64) -> Text { "{rounded(time)} s" }
+
+// To the nearest millimeter.
+pub fn signed_meters(height: F64) -> Text {
+  "{if height <= -0.0005 { "-" } else { "+" }}{height.abs().to_fixed(3)} m"
+}
+
 fn arrival_in_words(trace: Trace, time_step: F64) -> Text {
   step = trace.arrival else return "no arrival"
-  "arrives at {rounded(F64(step) * time_step)} s (step {step})"
+  "arrives at {seconds(F64(step) * time_step)} (step {step})"
 }
 
 // A line about the time step, and then one for each marker.
 pub fn summary(scene: Scene, survey: Survey) -> Text {
-  var text = "Time step: {rounded(survey.time_step)} s\n"
+  var text = "Time step: {seconds(survey.time_step)}\n"
   for index, trace in survey.traces {
     name = printf.replace_control_chars(scene.markers[index].name)
     highest = trace.heights.max() else panic("a trace has step 0")
@@ -28,3 +35,6 @@ pub fn summary(scene: Scene, survey: Survey) -> Text {
 
 expect [0.0, 0.0012345, 0.325, 6.825, 71.26, 1234.6].map(rounded)
   == ["0", "0.00123", "0.325", "6.83", "71.3", "1235"]
+
+expect [-0.25, -0.0001, 0.0, 1.5].map(signed_meters)
+  == ["-0.250 m", "+0.000 m", "+0.000 m", "+1.500 m"]

@@ -49,6 +49,11 @@ pub data Trace {
   arrival: Int?,       // a step
 }
 
+// The arrival, unless it's still to come at this step.
+pub fn Trace.arrival_by(self, step: Int) -> Int? {
+  if @arrival is some(arrival) and arrival <= step { arrival } else { none }
+}
+
 // The traces are in the order of the scene's markers.
 pub data Survey { time_step: F64, traces: List<Trace> }
 
