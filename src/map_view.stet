@@ -63,13 +63,27 @@ fn rough_noise(at: Vec2) -> F32 {
 
 // The scene gives no heights for the land, so it's drawn as rising away from the water.
 data Relief {
-  inland: Grid<Int>,  // how many cells each one is from the water
+  inland: Grid<F32>,  // about how many cells each one is from the water
   hill_size: F32,     // in cells
 }
 
-// It's 0 at the shore, and about 1 on the peaks.
+fn Relief.new(fjord: Fjord) -> Relief {
+  span = max(fjord.terrain.columns, fjord.terrain.rows())
+  var inland = fjord.terrain.distances(span, cell => cell.is_water()).map((_, cells) => F32(cells))
+
+  // Without a blur, each step in the shoreline would run up the hillside as a ridge.
+  for _ in 0..12 {
+    inland = inland.map((spot, here) => {
+      (here + spot.neighbors().sum(neighbor => inland.get(neighbor) else here)) / 5.0
+    })
+  }
+
+  Relief { inland, hill_size: F32(span) / 18.0 }
+}
+
+// It's about 0 at the shore, and about 1 on the peaks.
 fn Relief.elevation(self, fjord: Fjord, point: Vec2) -> F32 {
-  inland = blend(samples_around(fjord, point), spot => F32(@inland.at(spot))) / @hill_size
+  inland = blend(samples_around(fjord, point), spot => @inland.at(spot)) / @hill_size
   (1.0 - (-inland).exp()) * (0.25 + 1.1 * rough_noise(point / @hill_size))
 }
 
@@ -87,7 +101,7 @@ fn Relief.color_at(self, fjord: Fjord, point: Vec2) -> Rgb {
   toward_light = vec2(-0.06, -0.06) * @hill_size
   light = 1.0 + 3.0 * (elevation - @elevation(fjord, point + toward_light))
   ground = cliff
-    .mix(heath, smoothstep(0.03, 0.16, elevation))
+    .mix(heath, smoothstep(0.06, 0.22, elevation))
     .mix(scree, smoothstep(0.3, 0.6, elevation))
     .mix(snow, smoothstep(0.7, 0.8, elevation))
   (ground * light * 0.9).mix(snow.mix(blue_ice, crevasses), smoothstep(0.15, 0.45, ice))
@@ -109,14 +123,7 @@ pub fn MapView.new(fjord: Fjord, max_width: Size, max_height: Size) -> MapView {
   pixels_per_cell = min(F32(max_width) / columns, F32(max_height) / rows)
   width = (columns * pixels_per_cell).round().to_int_clamped(1, max_width)
   height = (rows * pixels_per_cell).round().to_int_clamped(1, max_height)
-  relief = Relief {
-    inland: fjord.terrain.distances(
-      fjord.terrain.columns + fjord.terrain.rows(),
-      cell => cell.is_water(),
-    ),
-    hill_size: max(columns, rows) / 18.0,
-  }
-
+  relief = Relief.new(fjord)
   deepest = waves.deepest_water(fjord)
   backdrops = Grid.filled_by(width, height, pixel => {
     point = center_of(pixel) / pixels_per_cell
@@ -152,14 +159,14 @@ fn brightness(fjord: Fjord, heights: Grid<F64>, spot: Spot) -> F64 {
   here + 0.7 * ((east - west) + (south - north))
 }
 
-// A wave that's `clear_height` high shows clearly. Larger ones get brighter more and more slowly,
+// A wave that's `faint_height` high just shows. Larger ones get brighter more and more slowly,
 // so that both a splash and its faint echoes have detail.
-pub fn MapView.shade(self, fjord: Fjord, heights: Grid<F64>, clear_height: F64) -> Grid<Rgb> {
+pub fn MapView.shade(self, fjord: Fjord, heights: Grid<F64>, faint_height: F64) -> Grid<Rgb> {
   brightnesses =
-    heights.map((spot, _) => F32((brightness(fjord, heights, spot) / (2.0 * clear_height)).asinh()))
+    heights.map((spot, _) => F32((brightness(fjord, heights, spot) / (5.0 * faint_height)).asinh()))
   @backdrops.map((_, backdrop) => {
     if backdrop.wetness == 0.0 { return backdrop.land }
-    level = blend(backdrop.water, spot => brightnesses.at(spot)) / 3.0
+    level = blend(backdrop.water, spot => brightnesses.at(spot)) / 2.4
     strength = level.abs() / (1.0 + level * level).sqrt()
     water = backdrop.calm_water.mix(if level > 0.0 { crest } else { trough }, strength)
     backdrop.land.mix(water, backdrop.wetness)
