@@ -97,6 +97,10 @@ pub fn Display.frame(self, snapshot: Snapshot) -> Canvas {
     room: side_width,
     paint: muted,
   )
+  for splash in @scene.splashes {
+    if splash.time <= snapshot.time { draw_iceberg(edit pen, @place_of(splash.spot())) }
+  }
+
   for index, marker in @scene.markers {
     has_arrived = @survey.traces[index].arrival_by(snapshot.step) is not none
     draw_badge(edit pen, index, @place_of(marker.spot()), has_arrived)
@@ -104,6 +108,22 @@ pub fn Display.frame(self, snapshot: Snapshot) -> Canvas {
   }
 
   pen.canvas
+}
+
+fn draw_iceberg(edit pen: Pen, center: Vec2) {
+  for (thickness, paint) in [(F32(7.0), night), (F32(5.0), bright)] {
+    corners = [
+      vec2(-4.0, 3.0),
+      vec2(-1.0, -4.0),
+      vec2(1.0, 0.0),
+      vec2(3.0, -1.0),
+      vec2(5.0, 3.0),
+      vec2(-4.0, 3.0),
+    ]
+    for index in 1..corners.size {
+      pen.line(center + corners[index - 1], center + corners[index], thickness, paint)
+    }
+  }
 }
 
 // A marker's number in a ring, which fills once the waves have arrived.

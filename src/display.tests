@@ -58,3 +58,10 @@ test "every frame has the same even height, whatever the map's shape and the num
     expect pixels.columns == 321 and pixels.rows() == screen.height() and pixels.rows() % 2 == 0
   })
 }
+
+test "a block of ice shows from the time that it falls" {
+  scene = scene_of(["...."], [spot(1, 0)], [], 10)
+  survey = simulation.survey(scene)
+  expect picture(scene, survey, 0).pixels.at(spot(120, 56)).r < 0.2
+  expect picture(scene, survey, 1).pixels.at(spot(120, 56)).r > 0.8
+}
