@@ -8,7 +8,7 @@ fn with_tool(commands: fn()) {
 
 const cove_summary = """
   Time step: 0.328 s
-  Buoy: arrives at 6.56 s (step 20), highest 0.695 m
+  Buoy: arrives at 6.89 s (step 21), highest 0.390 m
   Lake: no arrival, highest 0 m
 
   """

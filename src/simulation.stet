@@ -12,7 +12,7 @@ const bobs = 3.0
 fn displaced_share(periods: F64) -> F64 {
   if periods <= 0.0 { return 0.0 }
   if periods >= bobs { return 1.0 }
-  plunge = if periods < 0.5 { (pi * periods).sin().powi(2) } else { 1.0 }
+  plunge = if periods < 1.0 { (0.5 * pi * periods).sin().powi(2) } else { 1.0 }
   fading = (0.5 * pi * periods / bobs).cos().powi(2)
   plunge * (1.0 - fading * (tau * periods).cos())
 }
