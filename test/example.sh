@@ -1,0 +1,18 @@
+#!/bin/sh
+# Plays the README's example through the built program, and checks the frames that it saves.
+set -eu
+
+"$PROGRAM" "$(dirname "$0")/../examples/fjord.json" --out frames --width 320 > printed
+[ "$(grep -c ': arrives at ' printed)" = 4 ]
+grep -q '^Blåvatn lake: no arrival, highest 0 m$' printed
+[ "$(ls frames | wc -l)" -eq 275 ]
+
+# Each frame is a whole PPM of the same size, and no two are alike.
+header=$(head -n 3 frames/frame-0001.ppm)
+set -- $header
+[ "$1 $2 $4" = "P6 320 255" ]
+for frame in frames/*; do
+  [ "$(head -n 3 "$frame")" = "$header" ]
+  [ "$(wc -c < "$frame")" -eq $((${#header} + 1 + 3 * $2 * $3)) ]
+done
+[ "$(cksum frames/* | cut -d ' ' -f 1 | sort -u | wc -l)" -eq 275 ]

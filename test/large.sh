@@ -1,0 +1,20 @@
+#!/bin/sh
+# Plays a map of a million cells, with a wall down its middle, through the built program.
+set -eu
+
+awk 'BEGIN {
+  for (i = 0; i < 499; i++) half = half "."
+  print "{\"cell_size\": 10, \"duration\": 100, \"frames\": 2, \"arrival_height\": 0.5,"
+  print "\"splashes\": [{\"column\": 498, \"row\": 500, \"time\": 0, \"volume\": 50000, \"period\": 8}],"
+  print "\"markers\": [{\"name\": \"Open\", \"column\": 338, \"row\": 500},"
+  print "{\"name\": \"Walled\", \"column\": 500, \"row\": 500}],"
+  print "\"depths\": {\".\": 40.775, \"~\": 40.775}, \"map\": ["
+  for (i = 1; i <= 1000; i++) print "\"" half "#" half "~\"" (i < 1000 ? "," : "]}")
+}' > large.json
+
+"$PROGRAM" large.json --out frames --width 1920 > printed
+
+# 1600 m at 20 m/s takes 80 s, and then the water has to rise.
+grep -Eq '^Open: arrives at 8[0-2]\.' printed
+grep -q '^Walled: no arrival, highest 0 m$' printed
+[ -s frames/frame-0002.ppm ]
