@@ -51,6 +51,9 @@ pub data Trace {
 
 // The arrival, unless it's still to come at this step.
 pub fn Trace.arrival_by(self, step: Int) -> Int? {
+  claim if result is some(shown) { @arrival == shown and shown <= step }
+  claim if result is none and @arrival is some(later) { later > step }
+
   if @arrival is some(arrival) and arrival <= step { arrival } else { none }
 }
 
@@ -59,6 +62,17 @@ pub data Survey { time_step: F64, traces: List<Trace> }
 
 fn first_step_above(heights: [F64], level: F64) -> Int? {
   heights.find_where(height => height > level)
+}
+
+// The marker is above the level at its arrival, and at no earlier step. With no arrival, it never
+// is.
+spec fn has_true_arrival(trace: Trace, level: F64) -> Bool {
+  match trace.arrival {
+    some(step) => 0 <= step < trace.heights.size
+      and trace.heights[step] > level
+      and every earlier in 0..step { not (trace.heights[earlier] > level) }
+    none => every height in trace.heights { not (height > level) }
+  }
 }
 
 // Each marker's height at every step of the scene.
@@ -74,6 +88,9 @@ fn marker_heights(scene: Scene) -> List<List<F64>> {
 }
 
 pub fn survey(scene: Scene) -> Survey {
+  claim result.traces.size == scene.markers.size
+  claim every trace in result.traces { has_true_arrival(trace, scene.arrival_height) }
+
   traces = marker_heights(scene)
     .map(heights => Trace { heights, arrival: first_step_above(heights, scene.arrival_height) })
   Survey { time_step: waves.time_step(scene.fjord), traces }
