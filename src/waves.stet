@@ -14,16 +14,40 @@ const courant_number = 0.65
 pub fn wave_speed(depth: F64) -> F64 { (gravity * depth).sqrt() }
 
 pub fn deepest_water(fjord: Fjord) -> Measure {
+  claim every spot: Spot {
+    if fjord.terrain.has(spot) { fjord.terrain.at(spot).depth() <= result }
+  }
+
   var deepest: Measure = 0.001
-  fjord.terrain.for_each((_, cell) => {
-    if cell.depth() > deepest { deepest = cell.depth() }
-  })
+  for row in 0..fjord.terrain.rows() {
+    for column in 0..fjord.terrain.columns {
+      invariant every spot: Spot {
+        if fjord.terrain.has(spot)
+            and (spot.row < row or (spot.row == row and spot.column < column)) {
+          fjord.terrain.at(spot).depth() <= deepest
+        }
+      }
+
+      depth = fjord.terrain.at(Spot { column, row }).depth()
+      if depth > deepest { deepest = depth }
+    }
+  }
 
   deepest
 }
 
 // In seconds.
 pub fn time_step(fjord: Fjord) -> F64 {
+  // Nowhere does a wave cross more than 0.7 of a cell in one step.
+  claim every spot: Spot {
+    if fjord.terrain.has(spot) {
+      (9.81 * fjord.terrain.at(spot).depth()).sqrt() * result <= 0.7 * fjord.cell_size
+    }
+  }
+
+  // But in the deepest water it crosses over 0.6, so the step isn't needlessly short.
+  claim (9.81 * deepest_water(fjord)).sqrt() * result >= 0.6 * fjord.cell_size
+
   courant_number * fjord.cell_size / wave_speed(deepest_water(fjord))
 }
 
