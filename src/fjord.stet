@@ -28,6 +28,26 @@ pub fn Fjord.is_water(self, spot: Spot) -> Bool {
   @terrain.has(spot) and @terrain.at(spot).is_water()
 }
 
+spec fn share_a_side(a: Spot, b: Spot) -> Bool {
+  (a.row == b.row and (a.column == b.column + 1 or b.column == a.column + 1))
+    or (a.column == b.column and (a.row == b.row + 1 or b.row == a.row + 1))
+}
+
+// No water in the region borders on water outside it. A sealed lake is such a region, and so is
+// any piece of land.
+pub spec fn Fjord.seals(self, region: Set<Spot>) -> Bool {
+  every inside: Spot {
+    every other: Spot {
+      if region.has(inside)
+          and share_a_side(inside, other)
+          and @is_water(inside)
+          and @is_water(other) {
+        region.has(other)
+      }
+    }
+  }
+}
+
 // Something that the designer has to correct.
 pub data Mistake { message: Text }
 

@@ -18,6 +18,11 @@ pub type Grid<T: Plain> { pub readonly columns: Size, lines: List<List<T>> }
   claim every line in @lines { line.size == @columns }
 
 pub fn Grid.filled_by<T: Plain>(columns: Size, rows: Size, value: pure fn(Spot) -> T) -> Grid<T> {
+  claim result.columns == columns and result.rows() == rows
+  claim every spot: Spot {
+    if result.has(spot) { identical(result.at(spot), value(spot)) }
+  }
+
   lines =
     parallel.filled_by(rows, row => List.filled_by(columns, column => value(Spot { column, row })))
   Grid { columns, lines }
@@ -47,6 +52,11 @@ pub fn Grid.set(edit self, spot: Spot, value: T) {
 
 // Makes a grid of the same size, from each cell's place and value.
 pub fn Grid.map<T: Plain, U: Plain>(self, value: pure fn(Spot, T) -> U) -> Grid<U> {
+  claim result.columns == @columns and result.rows() == @rows()
+  claim every spot: Spot {
+    if @has(spot) { identical(result.at(spot), value(spot, @at(spot))) }
+  }
+
   Grid.filled_by(@columns, @rows(), spot => value(spot, @at(spot)))
 }
 

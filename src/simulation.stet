@@ -1,5 +1,6 @@
 // Plays a scene: drops the ice at its times, and measures how each marker bobs.
 import math { pi, tau }
+import ./grid { Spot }
 import ./scene { Scene, Splash }
 import ./waves { Waves }
 
@@ -22,14 +23,31 @@ fn displaced_by(splash: Splash, time: F64) -> F64 {
   splash.volume * displaced_share((time - splash.time) / splash.period)
 }
 
+spec fn gets_no_ice(scene: Scene, region: Set<Spot>) -> Bool {
+  every splash in scene.splashes { not region.has(splash.spot()) }
+}
+
 // Moves the scene on by one step. A splash only ever raises its own cell, so it can't reach over a
 // spit of land, however large it is.
 pub fn advance(edit water: Waves, scene: Scene) {
+  // No wave enters a sealed region, unless ice falls into it.
+  claim every region: Set<Spot> {
+    if (old water).shelters(scene.fjord, region) and gets_no_ice(scene, region) {
+      water.shelters(scene.fjord, region)
+    }
+  }
+
   start = F64(water.step) * water.time_step
   water.advance()
   end = F64(water.step) * water.time_step
   cell_area = scene.fjord.cell_size * scene.fjord.cell_size
   for splash in scene.splashes {
+    invariant every region: Set<Spot> {
+      if (old water).shelters(scene.fjord, region) and gets_no_ice(scene, region) {
+        water.shelters(scene.fjord, region)
+      }
+    }
+
     if end <= splash.time { continue }
     water.raise(
       splash.spot(),
@@ -75,13 +93,47 @@ spec fn has_true_arrival(trace: Trace, level: F64) -> Bool {
   }
 }
 
+// Land lies between this spot and every splash.
+spec fn is_cut_off(scene: Scene, spot: Spot) -> Bool {
+  any region: Set<Spot> {
+    region.has(spot) and scene.fjord.seals(region) and gets_no_ice(scene, region)
+  }
+}
+
+spec fn are_flat_where_cut_off(scene: Scene, traces: [List<F64>]) -> Bool {
+  traces.size == scene.markers.size and every index, marker in scene.markers {
+    if is_cut_off(scene, marker.spot()) {
+      every height in traces[index] { height == 0.0 }
+    }
+  }
+}
+
+fn record_heights(edit traces: [List<F64>], scene: Scene, water: Waves) {
+  require traces.size == scene.markers.size
+
+  claim every index, marker in scene.markers {
+    identical(traces[index], (old traces)[index] + [water.heights.at(marker.spot())])
+  }
+
+  for index, marker in scene.markers { traces[index].push(water.heights.at(marker.spot())) }
+}
+
 // Each marker's height at every step of the scene.
 fn marker_heights(scene: Scene) -> List<List<F64>> {
+  claim are_flat_where_cut_off(scene, result)
+
   var water = Waves.calm(scene.fjord)
   var traces = List.filled(scene.markers.size, List<F64>())
   last_step = step_at(scene.duration, water.time_step)
   loop {
-    for index, marker in scene.markers { traces[index].push(water.heights.at(marker.spot())) }
+    invariant are_flat_where_cut_off(scene, traces)
+    invariant every region: Set<Spot> {
+      if scene.fjord.seals(region) and gets_no_ice(scene, region) {
+        water.shelters(scene.fjord, region)
+      }
+    }
+
+    record_heights(edit traces, scene, water)
     if water.step >= last_step { return traces }
     advance(edit water, scene)
   }
@@ -90,6 +142,14 @@ fn marker_heights(scene: Scene) -> List<List<F64>> {
 pub fn survey(scene: Scene) -> Survey {
   claim result.traces.size == scene.markers.size
   claim every trace in result.traces { has_true_arrival(trace, scene.arrival_height) }
+
+  // A marker in a sealed lake never moves, and never reports an arrival.
+  claim every index, marker in scene.markers {
+    if is_cut_off(scene, marker.spot()) {
+      result.traces[index].arrival is none
+        and every height in result.traces[index].heights { height == 0.0 }
+    }
+  }
 
   traces = marker_heights(scene)
     .map(heights => Trace { heights, arrival: first_step_above(heights, scene.arrival_height) })

@@ -61,24 +61,34 @@ fn coupling(depth: F64, cell_size: F64, time_step: F64) -> F64 {
 const sea_ramp_cells = 16
 const full_sea_damping = 0.15
 
-// What a cell does to waves. It's all 0 on land.
+type Coupling = F64 where 0.0 <= it <= 0.5  // Any more would be unstable.
+type Damping = F64 where 0.0 <= it <= 2.0
+
+// What a cell does to waves.
 data Bed {
-  coupling: F64,
+  is_water: Bool,
+  coupling: Coupling,
   // Slows heights and flows alike. If it slowed only one of them, the sea would reflect long waves.
-  damping: F64 = 0.0,
+  damping: Damping = 0.0,
   // Lowers only the height, as water runs off the map's edge into more sea.
-  runoff: F64 = 0.0,
+  runoff: Damping = 0.0,
 }
 
 fn beds(fjord: Fjord, time_step: F64) -> Grid<Bed> {
+  claim result.columns == fjord.terrain.columns and result.rows() == fjord.terrain.rows()
+  claim every spot: Spot {
+    if result.has(spot) { result.at(spot).is_water == fjord.is_water(spot) }
+  }
+
   from_fjord = fjord.terrain.distances(sea_ramp_cells, cell => cell is :water(_))
   fjord.terrain.map((spot, cell) => {
     strength = coupling(cell.depth(), fjord.cell_size, time_step)
-    if cell is not :sea(_) { return Bed { coupling: strength } }
+    if cell is not :sea(_) { return Bed { is_water: cell.is_water(), coupling: strength } }
     cells_per_step = strength.sqrt()
     ramp = F64(from_fjord.at(spot)) / F64(sea_ramp_cells)
     open_sides = spot.neighbors().count(neighbor => not fjord.terrain.has(neighbor))
     Bed {
+      is_water: true,
       coupling: strength,
       damping: cells_per_step * full_sea_damping * ramp * ramp,
       // A half takes all of a wave that meets the edge head on, so even a thin sea lets it out.
@@ -103,8 +113,34 @@ pub type Waves {
   pub readonly heights: Grid<F64>,  // in meters above the calm level
   outflows: Grid<Outflow>,
 }
+  claim @heights.columns == @beds.columns and @heights.rows() == @beds.rows()
+  claim @outflows.columns == @beds.columns and @outflows.rows() == @beds.rows()
+
+spec fn Waves.has_shores_of(self, fjord: Fjord) -> Bool {
+  every spot: Spot { @is_water(spot) == fjord.is_water(spot) }
+}
+
+// The water in the region is flat, and none of it is flowing.
+spec fn Waves.is_still_in(self, region: Set<Spot>) -> Bool {
+  every spot: Spot {
+    if region.has(spot) and @heights.has(spot) {
+      @heights.at(spot) == 0.0
+        and @outflows.at(spot).east == 0.0
+        and @outflows.at(spot).south == 0.0
+    }
+  }
+}
+
+// The region is sealed off by this fjord's shores, and has no waves in it.
+pub spec fn Waves.shelters(self, fjord: Fjord, region: Set<Spot>) -> Bool {
+  @has_shores_of(fjord) and fjord.seals(region) and @is_still_in(region)
+}
 
 pub fn Waves.calm(fjord: Fjord) -> Waves {
+  claim every region: Set<Spot> {
+    if fjord.seals(region) { result.shelters(fjord, region) }
+  }
+
   seconds = time_step(fjord)
   Waves {
     time_step: seconds,
@@ -114,11 +150,20 @@ pub fn Waves.calm(fjord: Fjord) -> Waves {
   }
 }
 
-fn Waves.is_water(self, spot: Spot) -> Bool { @beds.has(spot) and @beds.at(spot).coupling > 0.0 }
+fn Waves.is_water(self, spot: Spot) -> Bool { @beds.has(spot) and @beds.at(spot).is_water }
 
 // Water passes between two cells through the shallower one's depth. None passes a shore, and that
 // is what reflects a wave.
 fn Waves.next_flow(self, from: Spot, to: Spot, flow: F64) -> F64 {
+  claim if not (@is_water(from) and @is_water(to)) { result == 0.0 }
+  claim if @is_water(from)
+      and @is_water(to)
+      and flow == 0.0
+      and @heights.at(from) == 0.0
+      and @heights.at(to) == 0.0 {
+    result == 0.0
+  }
+
   if not (@is_water(from) and @is_water(to)) { return 0.0 }
   (here, there) = (@beds.at(from), @beds.at(to))
   change = min(here.coupling, there.coupling) * (@heights.at(from) - @heights.at(to))
@@ -133,7 +178,20 @@ fn Waves.next_outflow(self, spot: Spot, outflow: Outflow) -> Outflow {
   }
 }
 
+// Nothing flows through any of the cell's four sides.
+spec fn Waves.has_no_flow_around(self, spot: Spot) -> Bool {
+  if not @is_water(spot) { return true }
+  west = Spot { column: spot.column - 1, row: spot.row }
+  north = Spot { column: spot.column, row: spot.row - 1 }
+  @outflows.at(spot).east == 0.0
+    and @outflows.at(spot).south == 0.0
+    and (not @is_water(west) or @outflows.at(west).east == 0.0)
+    and (not @is_water(north) or @outflows.at(north).south == 0.0)
+}
+
 fn Waves.next_height(self, spot: Spot, height: F64) -> F64 {
+  claim if height == 0.0 and @has_no_flow_around(spot) { result == 0.0 }
+
   if not @is_water(spot) { return 0.0 }
   [west, _, north, _] = spot.neighbors()
   from_west = if @is_water(west) { @outflows.at(west).east } else { 0.0 }
@@ -143,16 +201,45 @@ fn Waves.next_height(self, spot: Spot, height: F64) -> F64 {
   damped(height, change, bed.damping + bed.runoff)
 }
 
+// A region that was sheltered before a change still is after it.
+spec fn keeps_shelter(before: Waves, after: Waves) -> Bool {
+  every fjord: Fjord {
+    every region: Set<Spot> {
+      if before.shelters(fjord, region) { after.shelters(fjord, region) }
+    }
+  }
+}
+
+fn Waves.advance_flows(edit self) {
+  claim keeps_shelter(old self, self)
+
+  @outflows = @outflows.map((spot, outflow) => @next_outflow(spot, outflow))
+}
+
+fn Waves.advance_heights(edit self) {
+  claim keeps_shelter(old self, self)
+
+  @heights = @heights.map((spot, height) => @next_height(spot, height))
+}
+
 // Moves on by one time step.
 pub fn Waves.advance(edit self) {
-  @outflows = @outflows.map((spot, outflow) => @next_outflow(spot, outflow))
-  @heights = @heights.map((spot, height) => @next_height(spot, height))
+  claim keeps_shelter(old self, self)
+
+  @advance_flows()
+  @advance_heights()
   @step += 1
 }
 
 // Raises one cell of water.
 pub fn Waves.raise(edit self, spot: Spot, meters: F64) {
   require @is_water(spot)
+
+  claim every fjord: Fjord {
+    every region: Set<Spot> {
+      if (old self).shelters(fjord, region) and not region.has(spot) { @shelters(fjord, region) }
+    }
+  }
 
   @heights.set(spot, @heights.at(spot) + meters)
 }
