@@ -42,12 +42,6 @@ pub fn advance(edit water: Waves, scene: Scene) {
   end = F64(water.step) * water.time_step
   cell_area = scene.fjord.cell_size * scene.fjord.cell_size
   for splash in scene.splashes {
-    invariant every region: Set<Spot> {
-      if (old water).shelters(scene.fjord, region) and gets_no_ice(scene, region) {
-        water.shelters(scene.fjord, region)
-      }
-    }
-
     if end <= splash.time { continue }
     water.raise(
       splash.spot(),

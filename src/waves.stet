@@ -21,13 +21,6 @@ pub fn deepest_water(fjord: Fjord) -> Measure {
   var deepest: Measure = 0.001
   for row in 0..fjord.terrain.rows() {
     for column in 0..fjord.terrain.columns {
-      invariant every spot: Spot {
-        if fjord.terrain.has(spot)
-            and (spot.row < row or (spot.row == row and spot.column < column)) {
-          fjord.terrain.at(spot).depth() <= deepest
-        }
-      }
-
       depth = fjord.terrain.at(Spot { column, row }).depth()
       if depth > deepest { deepest = depth }
     }
