@@ -9,7 +9,8 @@ import ./report
 import ./scene { Scene }
 import ./simulation { Survey, Trace }
 
-pub type Width = Int where 320 <= it <= 16384
+// From the least that can be read up to an 8K screen, which takes some gigabytes of memory.
+pub type Width = Int where 320 <= it <= 7680
 
 // Lengths here are in units, which are the pixels of a frame that's `units_across` wide.
 const units_across: F32 = 960.0

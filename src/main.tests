@@ -19,7 +19,7 @@ test "it prints each marker's arrival" with scenarios {
   })
 }
 
-test "a missing or mistaken scene ends it with 2" with scenarios {
+test "a missing or mistaken scene, or a bad option, ends it with 2" with scenarios {
   with_tool(() => {
     expect run_command("x")
       == CommandResult { exit_code: 2, stderr: "ripples: \"x\": no such file or folder\n" }
@@ -27,6 +27,7 @@ test "a missing or mistaken scene ends it with 2" with scenarios {
     expect run_command("x")
       == CommandResult { exit_code: 2, stderr: "ripples: markers[1]: column 6, row 3 is on land\n" }
     expect run_command("").exit_code == 2
+    expect run_command("cove.json --width {each(319, 7681)}").exit_code == 2
   })
 }
 
