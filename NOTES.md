@@ -15,3 +15,21 @@
 4. Waves slow down in shallows, bounce off cliffs and die away in the open sea.
 5. Nothing moves before the first ice falls.
 6. A frame shows the same traces and arrivals that were measured, and none before its time.
+
+## Other rules that a user would notice
+- Sizes, depths, volumes, periods, the duration and the arrival height must be from 0.001 to a
+  billion. A splash's time may also be 0. A splash after the scene's end never happens.
+- A scene is refused if it has an unknown field, rows of unequal width or no water. It may have no
+  splashes or no markers.
+- The time step lets a wave cross 0.65 of a cell in the deepest water, even if that's in a lake. The
+  number of frames and their width never change an arrival.
+- Step 0 is the calm start. The last frame is at the scene's end, and no arrival is after that.
+  A frame that falls between two steps shows a blend of them.
+- Only the open sea takes energy from the waves, so a closed basin never calms down. Its damping
+  builds up over 16 cells, and a thinner sea works only at the map's edge.
+- The waves are linear: they never break, and a trough may be lower than the bed.
+- Each marker's chart has its own scale. The water's shading is scaled to the arrival height.
+- Names are drawn in Latin capitals, with the common accents. Any other character is drawn as a box.
+- The hills and the ice are decoration, and don't affect the waves.
+- The frames that are removed from the folder are the files named `frame-`, four or more digits and
+  `.ppm`. The arrivals are printed only after every new frame is saved.
