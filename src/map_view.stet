@@ -1,5 +1,4 @@
 // Paints the map from above: the land once, and the water for each frame.
-import arrays
 import shading { Rgb, Vec2, noise, saturate, smoothstep, vec2 }
 import ./canvas { center_of, color }
 import ./fjord { Fjord }
@@ -19,18 +18,26 @@ const blue_ice = color(0x8ec7e2)
 // One of the four cells around a point, and its share in the point's value.
 data Sample { spot: Spot, weight: F32 }
 
+fn sample_at(fjord: Fjord, point: Vec2, center: Vec2) -> Sample {
+  // The outermost cells stretch to the picture's edge.
+  spot = Spot {
+    column: center.x.floor().to_int_clamped(0, fjord.terrain.columns - 1),
+    row: center.y.floor().to_int_clamped(0, fjord.terrain.rows() - 1),
+  }
+
+  gap = (point - center).abs()
+  Sample { spot, weight: (1.0 - gap.x) * (1.0 - gap.y) }
+}
+
 // A point is measured in cells from the map's top left corner. The samples are in reading order.
 fn samples_around(fjord: Fjord, point: Vec2) -> [Sample; 4] {
-  corner = (point - vec2(0.5, 0.5)).map(value => value.floor())
-  share = point - vec2(0.5, 0.5) - corner
-  arrays.map([vec2(0.0, 0.0), vec2(1.0, 0.0), vec2(0.0, 1.0), vec2(1.0, 1.0)], offset => Sample {
-    // The outermost cells stretch to the picture's edge.
-    spot: Spot {
-      column: (corner.x + offset.x).to_int_clamped(0, fjord.terrain.columns - 1),
-      row: (corner.y + offset.y).to_int_clamped(0, fjord.terrain.rows() - 1),
-    },
-    weight: (1.0 - (share.x - offset.x).abs()) * (1.0 - (share.y - offset.y).abs()),
-  })
+  top_left = point.map(value => (value - 0.5).floor() + 0.5)
+  [
+    sample_at(fjord, point, top_left),
+    sample_at(fjord, point, top_left + vec2(1.0, 0.0)),
+    sample_at(fjord, point, top_left + vec2(0.0, 1.0)),
+    sample_at(fjord, point, top_left + vec2(1.0, 1.0)),
+  ]
 }
 
 fn blend(samples: [Sample], value: fn(Spot) -> F32) -> F32 {
@@ -149,14 +156,17 @@ pub fn MapView.new(fjord: Fjord, max_width: Size, max_height: Size) -> MapView {
 pub fn MapView.width(self) -> Size { @backdrops.columns }
 pub fn MapView.height(self) -> Size { @backdrops.rows() }
 
+// The water is level where it meets a shore.
+fn rise(fjord: Fjord, heights: Grid<F64>, from: Spot, to: Spot) -> F64 {
+  if fjord.is_water(to) { heights.at(to) - heights.at(from) } else { 0.0 }
+}
+
 // High water is brighter, and so is a slope that faces the light.
 fn brightness(fjord: Fjord, heights: Grid<F64>, spot: Spot) -> F64 {
-  here = heights.at(spot)
-  [west, east, north, south] = arrays.map(
-    spot.neighbors(),
-    neighbor => if fjord.is_water(neighbor) { heights.at(neighbor) } else { here },
-  )
-  here + 0.7 * ((east - west) + (south - north))
+  [west, east, north, south] = spot.neighbors()
+  across = rise(fjord, heights, spot, east) - rise(fjord, heights, spot, west)
+  down = rise(fjord, heights, spot, south) - rise(fjord, heights, spot, north)
+  heights.at(spot) + 0.7 * (across + down)
 }
 
 // A wave that's `faint_height` high just shows. Larger ones get brighter more and more slowly,

@@ -12,7 +12,8 @@ test "crests are lighter than calm water, troughs are darker, and so is deep wat
   fjord = fjord_of([".#.#.#s"])
   heights = fjord.terrain.map((at, _) => [1.0, 0.0, 0.0, 0.0, -1.0, 0.0, 0.0][at.column])
   pixels = MapView.new(fjord, 70, 10).shade(fjord, heights, 0.5)
-  [high, calm, low, shallow] = arrays.map([5, 25, 45, 65], column => pixels.at(spot(column, 5)).g)
+  [high, calm, low, shallow] =
+    [5, 25, 45, 65].map(column => pixels.at(spot(column, 5)).g) else panic("four pixels")
   expect high > calm + 0.1 and calm > low + 0.03 and shallow > calm + 0.05
 }
 
