@@ -130,6 +130,7 @@ pub spec fn Waves.shelters(self, fjord: Fjord, region: Set<Spot>) -> Bool {
 }
 
 pub fn Waves.calm(fjord: Fjord) -> Waves {
+  claim identical(result.time_step, time_step(fjord))
   claim every region: Set<Spot> {
     if fjord.seals(region) { result.shelters(fjord, region) }
   }
