@@ -34,16 +34,16 @@ pub const cove = """
   }
   """
 
+pub fn splash_at(at: Spot, time: F64) -> Splash {
+  Splash { column: at.column, row: at.row, time, volume: 2000.0, period: 8.0 }
+}
+
 // A scene on a map like `fjord_of`'s. A block of ice falls on each of `splashes` after 1 s.
 pub fn scene_of(lines: [Text], splashes: [Spot], markers: [Spot], duration: Int) -> Scene {
-  ice = splashes.map(at => Splash {
-    column: at.column,
-    row: at.row,
-    time: 1.0,
-    volume: 2000.0,
-    period: 8.0,
-  })
+  timed_scene_of(lines, splashes.map(at => splash_at(at, 1.0)), markers, duration)
+}
 
+pub fn timed_scene_of(lines: [Text], ice: List<Splash>, markers: [Spot], duration: Int) -> Scene {
   floats = markers.map(at => Marker { name: "Buoy", column: at.column, row: at.row })
   Scene.parse("""
     \{
@@ -53,4 +53,46 @@ pub fn scene_of(lines: [Text], splashes: [Spot], markers: [Spot], duration: Int)
       "map": {json.encode(lines)}
     }
     """)
+}
+
+pub table Cell | symbol: Str {
+  rock         | "#"
+  glacier      | "*"
+  deep         | "."
+  shallow      | "s"
+  sea          | "~"
+}
+
+pub type Choice = Int where 0 <= it < 5
+pub data Place { column: Choice, row: Choice }
+pub data Fall { place: Place, lateness: Choice, size: Choice }
+pub type Falls = List<Fall> where it.size <= 4
+pub type Places = List<Place> where it.size <= 3
+
+// What a test generates to get a scene of 5 by 5 cells. Its splashes are in any order, and may
+// share a time or a cell, or come after the end.
+pub data Draft { cells: [Cell; 25], falls: Falls, markers: Places, length: Choice }
+
+// There's water under each splash and marker, and at the top left, since a map has to have some.
+pub fn Draft.lines(self) -> List<Text> {
+  var cells = @cells
+  for place in @falls.map(fall => fall.place) + @markers + [Place { column: 0, row: 0 }] {
+    edit cell = cells[5 * place.row + place.column]
+    if cell is :rock | :glacier { cell = :shallow }
+  }
+
+  cells.chunks(5).map(row => row.map(cell => cell.symbol).join(""))
+}
+
+pub fn Draft.scene(self) -> Scene {
+  ice = @falls.map(fall => Splash {
+    column: fall.place.column,
+    row: fall.place.row,
+    time: 1.3 * F64(fall.lateness),
+    volume: 10.0 * F64(1 + fall.size),
+    period: F64(2 + fall.size),
+  })
+
+  markers = @markers.map(place => spot(place.column, place.row))
+  timed_scene_of(@lines(), ice, markers, 1 + 3 * @length)
 }

@@ -1,5 +1,5 @@
-import ./grid { Spot }
-import ./samples { cove, scene_of, spot }
+import ./grid { Grid, Spot }
+import ./samples { Cell, Draft, cove, scene_of, splash_at, spot, timed_scene_of }
 
 fn arrival_times(scene: Scene) -> List<F64> {
   measured = survey(scene)
@@ -35,6 +35,53 @@ test "a closed pool ends up higher by just the volume of the ice" {
   expect volume.is_near(3.0 * 2000.0, 1e-6)
 }
 
+test "each block falls at its own time and sinks fully, in whatever order they're listed" {
+  times = [each(0.0, 3.0, 9.0), each(0.0, 3.0, 9.0, 1e9), each(0.0, 3.0, 9.0)]
+  ponds = [spot(0, 0), spot(2, 0), spot(4, 0)]
+  ice = List.filled_by(3, index => splash_at(ponds[index], times[index]))
+  for index, trace in survey(timed_scene_of([".#.#."], ice, ponds, 40)).traces {
+    for step, height in trace.heights {
+      since_fall = F64(step) * 0.325 - times[index]
+      expect if since_fall <= 0.0 { height == 0.0 } else { height > 0.0 }
+
+      // After three bobs of 8 s, 2000 cubic meters lie on a pond of 100 square meters.
+      if since_fall >= 24.0 { expect height.is_near(20.0, 1e-9) }
+    }
+  }
+}
+
+test "a block bobs three times, about a period apart" {
+  period = each(8.0, 20.0)
+  block = Splash { ..splash_at(spot(0, 0), 5.0), period }
+  heights = survey(timed_scene_of(["."], [block], [spot(0, 0)], 100)).traces[0].heights
+  var crests = List<Int>()
+  for step in 1..heights.size - 1 {
+    if heights[step] > max(heights[step - 1], heights[step + 1]) { crests.push(step) }
+  }
+
+  expect crests.size == 3
+  for bob, step in crests {
+    expect ((F64(step) * 0.325 - 5.0) / period).is_near(F64(bob) + 0.5, 0.15)
+  }
+
+  expect crests.all(step => heights[step] > 20.0)  // That is the level at which it settles.
+}
+
+fn heights_after(scene: Scene, steps: Int) -> Grid<F64> {
+  var water = Waves.calm(scene.fjord)
+  for _ in 0..steps { advance(edit water, scene) }
+  water.heights
+}
+
+test "the waves of several splashes are the sum of those that each makes alone" (draft: Draft) {
+  scene = draft.scene()
+  alone =
+    scene.splashes.map(splash => heights_after(timed_scene_of(draft.lines(), [splash], [], 10), 20))
+  heights_after(scene, 20).for_each((at, height) => {
+    expect height.is_near(alone.sum(heights => heights.at(at)), 1e-9)
+  })
+}
+
 test "a ring spreads at the same speed in every direction" {
   markers = [spot(70, 40), spot(10, 40), spot(40, 70), spot(40, 10), spot(58, 64), spot(16, 22)]
   times = arrival_times(scene_of(List.filled(81, ".".repeat(81)), [spot(40, 40)], markers, 20))
@@ -50,14 +97,6 @@ test "waves bend, and so get to a spot in the shallows sooner than a straight li
   // The straight line takes 82 s. By Snell's law, the quickest path stays in the deep water and
   // then turns 60 degrees, which takes 40 s + 195 m * cos(30) / 10 m/s = 56.9 s.
   expect 1.0 + 56.9 < time < 1.0 + 56.9 + 4.0
-}
-
-table Cell | symbol: Str {
-  rock     | "#"
-  glacier  | "*"
-  deep     | "."
-  shallow  | "s"
-  sea      | "~"
 }
 
 // A slow and obvious search for the water that a boat could reach from the top left corner.
