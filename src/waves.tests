@@ -52,21 +52,53 @@ test "rock, glacier and the map's edge send a crest back whole" {
   expect waves.has_crest(100, 200, column: 149, height: 0.5)
 }
 
-// The sea is at the right end of a channel between two cliffs, so waves meet it head on.
-fn tallest_wave_left_by(sea_columns: Int) -> F64 {
-  cliff = "#".repeat(60 + sea_columns)
-  var waves = Waves.calm(fjord_of([cliff, ".".repeat(60) + "~".repeat(sea_columns), cliff]))
-  waves.heights = waves.heights.map((at, _) => (-(F64(at.column - 30) / 5.0).powi(2)).exp())
+// Turns a grid clockwise, by this many quarters of a circle.
+fn turned<T: Plain>(grid: Grid<T>, quarters: Int) -> Grid<T> {
+  if quarters == 0 { return grid }
+  once = Grid.filled_by(
+    grid.rows(),
+    grid.columns,
+    at => grid.at(spot(at.row, grid.rows() - 1 - at.column)),
+  )
+  turned(once, quarters - 1)
+}
+
+fn mirrored<T: Plain>(grid: Grid<T>) -> Grid<T> {
+  grid.map((at, _) => grid.at(spot(grid.columns - 1 - at.column, at.row)))
+}
+
+type Edge = right | bottom | left | top  // in clockwise order
+
+// The sea is at one end of a channel between two cliffs, so waves meet it head on.
+fn tallest_wave_left_by(edge: Edge, sea_cells: Int) -> F64 {
+  cliff = "#".repeat(60 + sea_cells)
+  channel = fjord_of([cliff, ".".repeat(60) + "~".repeat(sea_cells), cliff])
+  hump = channel.terrain.map((at, _) => (-(F64(at.column - 30) / 5.0).powi(2)).exp())
+  fjord = Fjord { ..channel, terrain: turned(channel.terrain, Int(edge)) }
+  var waves = Waves.calm(fjord)
+  waves.heights = turned(hump, Int(edge))
   waves.run_for(70.0)
   var tallest = 0.0
-  waves.heights.for_each((at, height) => if at.column < 60 { tallest = max(tallest, height.abs()) })
+  waves.heights.for_each((at, height) => {
+    if fjord.terrain.at(at) is not :sea(_) { tallest = max(tallest, height.abs()) }
+  })
+
   tallest
 }
 
-test "the open sea sends back almost nothing, whether it's wide or thin" {
-  expect tallest_wave_left_by(sea_columns: 0) > 0.45
-  expect tallest_wave_left_by(sea_columns: each(1, 5)) < 0.05  // The edge does most of the work.
-  expect tallest_wave_left_by(sea_columns: each(20, 60)) < 0.005
+test "the open sea sends back almost nothing, whether it's wide or thin, at any edge" {
+  edge = each(Edge.all)
+  expect tallest_wave_left_by(edge, sea_cells: 0) > 0.45
+  for thin in [1, 5] { expect tallest_wave_left_by(edge, sea_cells: thin) < 0.05 }
+  for wide in [20, 60] { expect tallest_wave_left_by(edge, sea_cells: wide) < 0.005 }
+}
+
+test "a wide sea soaks waves up even if it ends at a cliff, away from the map's edge" {
+  cliff = "#".repeat(101)
+  var waves = Waves.calm(fjord_of([cliff, ".".repeat(60) + "~".repeat(40) + "#", cliff]))
+  waves.heights = waves.heights.map((at, _) => (-(F64(at.column - 30) / 5.0).powi(2)).exp())
+  waves.run_for(70.0)
+  waves.heights.for_each((_, height) => { expect height.abs() < 0.005 })
 }
 
 // Six columns of any terrain, including neighbors whose depths differ as much as they can.
@@ -97,4 +129,26 @@ test "a checkerboard stays bounded over a wide stretch of the deepest water" {
   waves.heights = waves.heights.map((at, _) => F64((at.column + at.row) % 2))
   for _ in 0..500 { waves.advance() }
   waves.heights.for_each((_, height) => { expect height.abs() < 3.0 })
+}
+
+fn heights_after_a_while(terrain: Grid<Terrain>, start: Grid<F64>) -> Grid<F64> {
+  var waves = Waves.calm(Fjord { cell_size: 10.0, terrain })
+  waves.heights = start
+  for _ in 0..12 { waves.advance() }
+  waves.heights
+}
+
+test "a map that's turned or mirrored has the same waves, turned or mirrored" (
+  cells: [Terrain; 23],
+) {
+  terrain = random_fjord(10.0, cells).terrain
+  start =
+    terrain.map((at, cell) => if cell.is_water() { F64(6 * at.row + at.column).sin() } else { 0.0 })
+  plain = heights_after_a_while(terrain, start)
+  turned_back = turned(heights_after_a_while(turned(terrain, 1), turned(start, 1)), 3)
+  mirrored_back = mirrored(heights_after_a_while(mirrored(terrain), mirrored(start)))
+  plain.for_each((at, height) => {
+    expect turned_back.at(at).is_near(height, 1e-9)
+    expect mirrored_back.at(at).is_near(height, 1e-9)
+  })
 }
