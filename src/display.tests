@@ -1,3 +1,4 @@
+import ./lettering
 import ./playback
 import ./samples { cove, scene_of, spot }
 import ./simulation
@@ -64,4 +65,133 @@ test "a block of ice shows from the time that it falls" {
   survey = simulation.survey(scene)
   expect picture(scene, survey, 0).pixels.at(spot(120, 56)).r < 0.2
   expect picture(scene, survey, 1).pixels.at(spot(120, 56)).r > 0.8
+}
+
+// The next tests read frames of this scene. Each cell is 40 pixels wide, each step is 145, and the
+// charts' calm levels are at `calm_rows`.
+const three_floats = """
+  \{
+    "title": "Three floats", "cell_size": 10, "duration": 10, "frames": 1, "arrival_height": 1,
+    "splashes": [],
+    "markers": [
+      \{"name": "Pier", "column": 9, "row": 0},
+      \{"name": "Kayak", "column": 2, "row": 0},
+      \{"name": "Cove", "column": 20, "row": 0}
+    ],
+    "depths": \{".": 1},
+    "map": ["........................"]
+  }
+  """
+
+const calm_rows = [120, 168, 216]
+
+// The frame that's 1 s after this step.
+fn frame_of_three_floats(step: Int) -> Grid<Rgb> {
+  scene = Scene.parse(three_floats)
+  survey = Survey {
+    time_step: 2.5,
+    traces: [
+      Trace { heights: [0.0, -1.0, 0.8, 2.0, -0.5], arrival: 3 },
+      Trace { heights: [0.0, 3.0, -4.0, -2.0, 2.0], arrival: 1 },
+      Trace { heights: [0.0, 0.45, -0.6, -1.2, -0.9], arrival: none },
+    ],
+  }
+
+  calm = scene.fjord.terrain.map((_, _) => 0.0)
+  snapshot = Snapshot { time: 2.5 * F64(step) + 1.0, step, heights: calm }
+  Display.new(scene, survey, 960).frame(snapshot).pixels
+}
+
+// Whether the 170 pixels from `start` on show this text, and nothing else.
+fn reads(frame: Grid<Rgb>, start: Spot, size: Int, paint: Rgb, text: Str) -> Bool {
+  reach = size / 2 + 2
+  var label = Canvas.filled(min(170, frame.columns - start.column), 2 * reach, night)
+  lettering.write(edit label, text, vec2(0.0, F32(reach)), F32(size), paint)
+  var is_same = true
+  label.pixels.for_each((at, pixel) => {
+    shown = frame.at(spot(start.column + at.column, start.row - reach + at.row))
+    if (shown.r - pixel.r).abs() + (shown.g - pixel.g).abs() > 0.001 { is_same = false }
+  })
+
+  is_same
+}
+
+test "a frame has the scene's title, and its own time" {
+  frame = frame_of_three_floats(2)
+  expect reads(frame, spot(16, 24), 18, bright, "Three floats")
+  expect reads(frame, spot(816, 24), 18, muted, "6.00 s")
+  expect not reads(frame, spot(816, 24), 18, muted, "8.00 s")
+}
+
+test "each chart has its own marker's name, its height now, and its arrival once that has come" {
+  (step, index, name, height, caption, time) = each(
+    (0, 1, "Kayak", "+0.000", "waiting", "-"),
+    (1, 1, "Kayak", "+3.000", "first arrival", "2.50 s"),
+    (4, 1, "Kayak", "+2.000", "first arrival", "2.50 s"),
+    (2, 0, "Pier", "+0.800", "waiting", "-"),
+    (3, 0, "Pier", "+2.000", "first arrival", "7.50 s"),
+    (3, 2, "Cove", "-1.200", "waiting", "-"),
+    (4, 2, "Cove", "-0.900", "no arrival", "-"),
+  )
+  (frame, row, paint) = (frame_of_three_floats(step), calm_rows[index], marker_colors[index])
+  expect reads(frame, spot(46, row - 7), 11, paint, name)
+  expect reads(frame, spot(46, row + 11), 8, muted, "height {height} m")
+  expect reads(frame, spot(816, row - 9), 8, muted, caption)
+  expect reads(frame, spot(816, row + 8), 13, paint, time)
+}
+
+// Whether a pixel of a chart is nearer to this color than to the chart's background.
+fn is_mostly(pixel: Rgb, paint: Rgb) -> Bool {
+  pixel.r > (panel.r + paint.r) / 2.0 and pixel.g > (panel.g + paint.g) / 2.0
+}
+
+test "each chart has its own marker's trace so far, at its own scale" {
+  step = each(0..5)
+  frame = frame_of_three_floats(step)
+
+  // In pixels. 20 is the largest crest or trough, or 1.5 m if that's more.
+  for index, rises in [[0, -10, 8, 20, -5], [0, 15, -20, -10, 10], [0, 6, -8, -16, -12]] {
+    (row, paint) = (calm_rows[index], marker_colors[index])
+    for to in 1..5 {
+      halfway = spot(220 + 145 * to - 73, row - (rises[to - 1] + rises[to] + 1).floor_div(2))
+      expect is_mostly(frame.at(halfway), paint) == (to <= step)
+    }
+
+    // The trace ends in a dot.
+    for side in [-2, 1] {
+      expect is_mostly(frame.at(spot(221 + 145 * step, row - rises[step] + side)), paint)
+    }
+  }
+}
+
+test "each chart has a dashed line at the arrival height" {
+  frame = frame_of_three_floats(0)
+  for index, rise in [10, 5, 13] {
+    row = calm_rows[index]
+    var marked = List<Int>()
+    for above in -20..=20 {
+      if frame.at(spot(511, row - above)) != panel { marked.push(above) }
+    }
+
+    expect marked == [rise, rise + 1]
+  }
+}
+
+test "a marker's badges fill, and a line marks its arrival, from its own arrival on" {
+  step = each(0..5)
+  frame = frame_of_three_floats(step)
+  for (index, column, arrival) in [(0, 9, 3), (1, 2, 1), (2, 20, 99)] {
+    row = calm_rows[index]
+    for badge in [spot(40 * column + 20, 68), spot(26, row)] {
+      expect is_mostly(frame.at(spot(badge.column - 9, badge.row)), marker_colors[index])
+      expect is_mostly(frame.at(spot(badge.column - 6, badge.row)), marker_colors[index])
+        == (arrival <= step)
+    }
+
+    // At these steps no trace is this low, so only the line can be there.
+    for other in [0, 1, 3, 4] {
+      expect (frame.at(spot(220 + 145 * other, row + 19)).b > 0.5)
+        == (other == arrival and arrival <= step)
+    }
+  }
 }
