@@ -195,3 +195,29 @@ test "a marker's badges fill, and a line marks its arrival, from its own arrival
     }
   }
 }
+
+test "a frame shows a crest or a trough over its own cell, and the other cells calm" {
+  // The map is 240 pixels square, 40 from the frame's left and 16 from its top.
+  scene = scene_of(List.filled(6, "......"), [], [], 10)
+  survey = simulation.survey(scene)
+  screen = Display.new(scene, survey, 320)
+  var heights = scene.fjord.terrain.map((_, _) => 0.0)
+  calm = screen.frame(Snapshot { time: 0.0, step: 0, heights }).pixels
+  (crest, trough, faint_crest) = (spot(1, 2), spot(4, 1), spot(3, 4))
+  heights.set(crest, 10.0 * scene.arrival_height)
+  heights.set(trough, -10.0 * scene.arrival_height)
+  heights.set(faint_crest, scene.arrival_height)
+  wavy = screen.frame(Snapshot { time: 0.0, step: 0, heights }).pixels
+  lightened = heights.map((cell, _) => {
+    pixel = spot(60 + 40 * cell.column, 36 + 40 * cell.row)
+    wavy.at(pixel).g - calm.at(pixel).g
+  })
+
+  expect lightened.at(crest) > 0.3
+  expect lightened.at(trough) < -0.08
+  expect 0.04 < lightened.at(faint_crest) < 0.08  // A wave of the arrival height just shows.
+  heights.for_each((cell, height) => {
+    is_beside_wave = cell.neighbors().any(other => [crest, trough, faint_crest].has(other))
+    if height == 0.0 and not is_beside_wave { expect lightened.at(cell).abs() < 0.02 }
+  })
+}

@@ -50,6 +50,51 @@ test "it saves the frames in place of old ones, and leaves other files alone" wi
   })
 }
 
+fn saved_frames(count: Size) -> List<List<u8>> {
+  List.filled_by(
+    count,
+    index => read_file_bytes("film/frame-000{index + 1}.ppm") else panic("a frame is missing"),
+  )
+}
+
+// The color in the middle of one of the cove's cells, in a frame that's 420 pixels wide.
+fn color_of_cell(ppm: [u8], column: Int, row: Int) -> List<u8> {
+  header_size = (ppm.find_bytes("\n255\n") else panic("not a PPM")) + 5
+  at = header_size + 3 * (420 * (21 + 30 * row + 15) + 30 * column + 15)
+  copy ppm[at..at + 3]
+}
+
+test "the film shows moving waves once the ice has fallen, and none on land or in the lake"
+    with scenarios {
+  with_tool(() => {
+    write_file(
+      "late.json",
+      cove.replace(`"frames": 3`, `"frames": 4`).replace(`"time": 2`, `"time": 7`),
+    )
+    expect run_command("late.json --out film --width 420").exit_code == 0
+    frames = saved_frames(4)  // at 3, 6, 9 and 12 s
+    water = frames.map(frame => color_of_cell(frame, 3, 1))
+    expect water[0] == water[1] and water[1] != water[2] and water[2] != water[3]
+    for (column, row) in [(6, 3), (6, 4)] {
+      expect Set.of(frames.map(frame => color_of_cell(frame, column, row))).size == 1
+    }
+  })
+}
+
+test "each file holds the frame of its own number, drawn from the survey that's printed"
+    with scenarios {
+  scene = Scene.parse(cove)
+  survey = simulation.survey(scene)
+  screen = Display.new(scene, survey, 320)
+  with_tool(() => {
+    expect run_command("cove.json --out film --width 320").stdout == report.summary(scene, survey)
+    frames = saved_frames(3)
+    playback.for_each_frame(scene, (number, snapshot) => {
+      expect frames[number - 1] == screen.frame(snapshot).ppm()
+    })
+  })
+}
+
 test "frames that can't be saved end it with 3" with scenarios {
   with_tool(() => {
     result = run_command("cove.json --out cove.json --width 320")
