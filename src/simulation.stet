@@ -30,6 +30,8 @@ spec fn gets_no_ice(scene: Scene, region: Set<Spot>) -> Bool {
 // Moves the scene on by one step. A splash only ever raises its own cell, so it can't reach over a
 // spit of land, however large it is.
 pub fn advance(edit water: Waves, scene: Scene) {
+  claim water.step == old water.step + 1
+
   // No wave enters a sealed region, unless ice falls into it.
   claim every region: Set<Spot> {
     if (old water).shelters(scene.fjord, region) and gets_no_ice(scene, region) {
@@ -50,8 +52,25 @@ pub fn advance(edit water: Waves, scene: Scene) {
   }
 }
 
+// `advance` in a form that a claim can call. To a proof, it's none if `advance` doesn't return.
+fn advanced(water: Waves, scene: Scene) -> Waves? {
+  var next = copy water
+  advance(edit next, scene)
+  next
+}
+
+fn calm_water(scene: Scene) -> Waves? { Waves.calm(scene.fjord) }
+
+// The scene's water at a step: calm at step 0, and advanced once for each step after that.
+pub spec fn water_at(scene: Scene, step: Int) -> Waves? {
+  if step <= 0 { return calm_water(scene) }
+  advanced(try water_at(scene, step - 1), scene)
+}
+
 // The latest step that isn't after this time.
 pub fn step_at(time: F64, time_step: F64) -> Int {
+  claim F64(result) == (time / time_step).floor()
+
   (time / time_step).floor().to_int() else panic("a scene's ranges keep the steps within an Int")
 }
 
@@ -87,6 +106,15 @@ spec fn has_true_arrival(trace: Trace, level: F64) -> Bool {
   }
 }
 
+// Each of the heights is the water's at this spot, at the step that's its index.
+spec fn follows_water(heights: [F64], scene: Scene, spot: Spot) -> Bool {
+  every step, height in heights {
+    water_at(scene, step) is some(water)
+      and water.heights.has(spot)
+      and identical(height, water.heights.at(spot))
+  }
+}
+
 // Land lies between this spot and every splash.
 spec fn is_cut_off(scene: Scene, spot: Spot) -> Bool {
   any region: Set<Spot> {
@@ -115,12 +143,23 @@ fn record_heights(edit traces: [List<F64>], scene: Scene, water: Waves) {
 // Each marker's height at every step of the scene.
 fn marker_heights(scene: Scene) -> List<List<F64>> {
   claim are_flat_where_cut_off(scene, result)
+  claim every index, marker in scene.markers { follows_water(result[index], scene, marker.spot()) }
+  claim every heights in result {
+    heights.size == step_at(scene.duration, waves.time_step(scene.fjord)) + 1
+  }
 
   var water = Waves.calm(scene.fjord)
   var traces = List.filled(scene.markers.size, List<F64>())
   last_step = step_at(scene.duration, water.time_step)
   loop {
+    invariant 0 <= water.step <= last_step
+    invariant identical(water_at(scene, water.step), some(water))
     invariant are_flat_where_cut_off(scene, traces)
+    invariant every heights in traces { heights.size == water.step }
+    invariant every index, marker in scene.markers {
+      follows_water(traces[index], scene, marker.spot())
+    }
+
     invariant every region: Set<Spot> {
       if scene.fjord.seals(region) and gets_no_ice(scene, region) {
         water.shelters(scene.fjord, region)
@@ -135,7 +174,17 @@ fn marker_heights(scene: Scene) -> List<List<F64>> {
 
 pub fn survey(scene: Scene) -> Survey {
   claim result.traces.size == scene.markers.size
+  claim identical(result.time_step, waves.time_step(scene.fjord))
   claim every trace in result.traces { has_true_arrival(trace, scene.arrival_height) }
+
+  // Each trace is the water's height at its own marker, at every step to the scene's end.
+  claim every index, marker in scene.markers {
+    follows_water(result.traces[index].heights, scene, marker.spot())
+  }
+
+  claim every trace in result.traces {
+    trace.heights.size == step_at(scene.duration, result.time_step) + 1
+  }
 
   // A marker in a sealed lake never moves, and never reports an arrival.
   claim every index, marker in scene.markers {

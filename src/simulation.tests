@@ -27,6 +27,23 @@ test "a trace has its marker's height at each step up to the end of the scene" {
   expect measured.traces[1] == Trace { heights: buoy.map(_ => 0.0), arrival: none }
 }
 
+test "on any scene, a survey agrees with someone who watches each marker in turn" (draft: Draft) {
+  scene = draft.scene()
+  traces = survey(scene).traces
+  expect traces.size == scene.markers.size
+  for index, marker in scene.markers {
+    var water = Waves.calm(scene.fjord), seen = Trace { heights: [], arrival: none }
+    while F64(water.step) * water.time_step <= scene.duration {
+      height = water.heights.at(spot(marker.column, marker.row))
+      seen.heights.push(height)
+      if seen.arrival is none and height > scene.arrival_height { seen.arrival = water.step }
+      advance(edit water, scene)
+    }
+
+    expect traces[index] == seen
+  }
+}
+
 test "a closed pool ends up higher by just the volume of the ice" {
   scene = scene_of(["..s#", "s...", "#ss."], [spot(0, 0), spot(2, 2), spot(2, 2)], [], 40)
   var water = Waves.calm(scene.fjord), volume = 0.0
