@@ -27,6 +27,10 @@ spec fn gets_no_ice(scene: Scene, region: Set<Spot>) -> Bool {
   every splash in scene.splashes { not region.has(splash.spot()) }
 }
 
+spec fn is_before_any_ice(scene: Scene, step: Int, time_step: F64) -> Bool {
+  every splash in scene.splashes { F64(step) * time_step <= splash.time }
+}
+
 // Moves the scene on by one step. A splash only ever raises its own cell, so it can't reach over a
 // spit of land, however large it is.
 pub fn advance(edit water: Waves, scene: Scene) {
@@ -37,6 +41,10 @@ pub fn advance(edit water: Waves, scene: Scene) {
     if (old water).shelters(scene.fjord, region) and gets_no_ice(scene, region) {
       water.shelters(scene.fjord, region)
     }
+  }
+
+  claim if (old water).is_still() and is_before_any_ice(scene, water.step, water.time_step) {
+    water.is_still()
   }
 
   start = F64(water.step) * water.time_step
@@ -63,8 +71,20 @@ fn calm_water(scene: Scene) -> Waves? { Waves.calm(scene.fjord) }
 
 // The scene's water at a step: calm at step 0, and advanced once for each step after that.
 pub spec fn water_at(scene: Scene, step: Int) -> Waves? {
+  claim if result is some(water) {
+    water.step == max(step, 0) and identical(water.time_step, waves.time_step(scene.fjord))
+  }
+
+  // Nothing moves before the first ice falls.
+  claim if result is some(water) and is_before_any_ice(scene, water.step, water.time_step) {
+    water.is_still()
+  }
+
   if step <= 0 { return calm_water(scene) }
-  advanced(try water_at(scene, step - 1), scene)
+  before = try water_at(scene, step - 1)
+  after = try advanced(before, scene)
+  prove F64(before.step) * before.time_step <= F64(after.step) * after.time_step
+  after
 }
 
 // The latest step that isn't after this time.

@@ -31,6 +31,8 @@ pub fn deepest_water(fjord: Fjord) -> Measure {
 
 // In seconds.
 pub fn time_step(fjord: Fjord) -> F64 {
+  claim 1e-9 <= result <= 1e10
+
   // Nowhere does a wave cross more than 0.7 of a cell in one step.
   claim every spot: Spot {
     if fjord.terrain.has(spot) {
@@ -124,6 +126,17 @@ spec fn Waves.is_still_in(self, region: Set<Spot>) -> Bool {
   }
 }
 
+// The same, of the whole map.
+pub spec fn Waves.is_still(self) -> Bool {
+  every spot: Spot {
+    if @heights.has(spot) {
+      @heights.at(spot) == 0.0
+        and @outflows.at(spot).east == 0.0
+        and @outflows.at(spot).south == 0.0
+    }
+  }
+}
+
 // The region is sealed off by this fjord's shores, and has no waves in it.
 pub spec fn Waves.shelters(self, fjord: Fjord, region: Set<Spot>) -> Bool {
   @has_shores_of(fjord) and fjord.seals(region) and @is_still_in(region)
@@ -131,6 +144,7 @@ pub spec fn Waves.shelters(self, fjord: Fjord, region: Set<Spot>) -> Bool {
 
 pub fn Waves.calm(fjord: Fjord) -> Waves {
   claim identical(result.time_step, time_step(fjord))
+  claim result.is_still()
   claim every region: Set<Spot> {
     if fjord.seals(region) { result.shelters(fjord, region) }
   }
@@ -206,12 +220,14 @@ spec fn keeps_shelter(before: Waves, after: Waves) -> Bool {
 
 fn Waves.advance_flows(edit self) {
   claim keeps_shelter(old self, self)
+  claim if (old self).is_still() { @is_still() }
 
   @outflows = @outflows.map((spot, outflow) => @next_outflow(spot, outflow))
 }
 
 fn Waves.advance_heights(edit self) {
   claim keeps_shelter(old self, self)
+  claim if (old self).is_still() { @is_still() }
 
   @heights = @heights.map((spot, height) => @next_height(spot, height))
 }
@@ -219,6 +235,7 @@ fn Waves.advance_heights(edit self) {
 // Moves on by one time step.
 pub fn Waves.advance(edit self) {
   claim keeps_shelter(old self, self)
+  claim if (old self).is_still() { @is_still() }
 
   @advance_flows()
   @advance_heights()
