@@ -80,6 +80,13 @@ pub spec fn water_at(scene: Scene, step: Int) -> Waves? {
     water.is_still()
   }
 
+  // No wave ever enters a sealed region, unless ice falls into it.
+  claim every region: Set<Spot> {
+    if result is some(water) and scene.fjord.seals(region) and gets_no_ice(scene, region) {
+      water.shelters(scene.fjord, region)
+    }
+  }
+
   if step <= 0 { return calm_water(scene) }
   before = try water_at(scene, step - 1)
   after = try advanced(before, scene)
@@ -140,6 +147,29 @@ spec fn is_cut_off(scene: Scene, spot: Spot) -> Bool {
   any region: Set<Spot> {
     region.has(spot) and scene.fjord.seals(region) and gets_no_ice(scene, region)
   }
+}
+
+spec fn region_of_one(spot: Spot) -> Set<Spot> {
+  var region = Set<Spot>()
+  region.add(spot)
+  region
+}
+
+// Land stays dry, and water that's cut off stays flat, whether or not a marker is there.
+pub proof fn no_wave_crosses_land(scene: Scene, step: Int, spot: Spot) {
+  require not scene.fjord.is_water(spot) or is_cut_off(scene, spot)
+
+  claim if water_at(scene, step) is some(water) and water.heights.has(spot) {
+    water.heights.at(spot) == 0.0
+  }
+
+  // A cell of land is a sealed region by itself.
+  spec alone = region_of_one(spot)
+  prove if not scene.fjord.is_water(spot) {
+    alone.has(spot) and scene.fjord.seals(alone) and gets_no_ice(scene, alone)
+  }
+
+  prove is_cut_off(scene, spot)
 }
 
 spec fn are_flat_where_cut_off(scene: Scene, traces: [List<F64>]) -> Bool {
