@@ -101,6 +101,14 @@ pub fn step_at(time: F64, time_step: F64) -> Int {
   (time / time_step).floor().to_int() else panic("a scene's ranges keep the steps within an Int")
 }
 
+pub proof fn steps_are_in_order(earlier: F64, later: F64, time_step: F64) {
+  require 0.0 <= earlier <= later <= 1e9, 1e-9 <= time_step <= 1e10
+
+  claim 0 <= step_at(earlier, time_step) <= step_at(later, time_step)
+
+  prove 0.0 <= earlier / time_step <= later / time_step <= 2e18
+}
+
 // What one marker measured.
 pub data Trace {
   heights: List<F64>,  // one for each step, from step 0
