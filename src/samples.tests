@@ -6,11 +6,13 @@ import ./scene { Marker, Scene, Splash }
 
 pub fn spot(column: Int, row: Int) -> Spot { Spot { column, row } }
 
-// Cells are 10 m wide. Waves travel at 20 m/s in `.` and `~`, and at 10 m/s in `s`.
-pub fn fjord_of(lines: [Text]) -> Fjord {
-  deep: Measure = 400.0 / 9.81
-  shallow: Measure = 100.0 / 9.81
-  Fjord.parse(10.0, Map.of_pairs([(".", deep), ("~", deep), ("s", shallow)]), lines)
+// Waves travel at 20 m/s at the first depth, and at 10 m/s at the second.
+const deep: Measure = 400.0 / 9.81
+pub const shallow: Measure = 100.0 / 9.81
+
+// Cells are 10 m wide. `.` is deep, and `s` is shallow.
+pub fn fjord_of(lines: [Text], sea_depth: Measure = deep) -> Fjord {
+  Fjord.parse(10.0, Map.of_pairs([(".", deep), ("~", sea_depth), ("s", shallow)]), lines)
 }
 
 // A small scene, with a lake whose corner touches the fjord's, and a marker in each.

@@ -99,6 +99,26 @@ test "the waves of several splashes are the sum of those that each makes alone" 
   })
 }
 
+test "a scene that's wider and slower by the same factor has the same waves" {
+  factor = each(0.125, 30.0)
+  scaled = survey(
+    Scene.parse(
+      cove
+        .replace(`"cell_size": 10`, "\"cell_size\": {10.0 * factor}")
+        .replace(`"duration": 12`, "\"duration\": {12.0 * factor}")
+        .replace(`"time": 2`, "\"time\": {2.0 * factor}")
+        .replace(`"period": 4`, "\"period\": {4.0 * factor}")
+        .replace(`"volume": 300`, "\"volume\": {300.0 * factor * factor}")
+    )
+  )
+  plain = survey(Scene.parse(cove))
+  expect scaled.time_step.is_near(factor * plain.time_step, 1e-9)
+  expect scaled.traces[0].arrival == plain.traces[0].arrival
+  for step, height in plain.traces[0].heights {
+    expect scaled.traces[0].heights[step].is_near(height, 1e-9)
+  }
+}
+
 test "a ring spreads at the same speed in every direction" {
   markers = [spot(70, 40), spot(10, 40), spot(40, 70), spot(40, 10), spot(58, 64), spot(16, 22)]
   times = arrival_times(scene_of(List.filled(81, ".".repeat(81)), [spot(40, 40)], markers, 20))

@@ -101,6 +101,22 @@ test "a wide sea soaks waves up even if it ends at a cliff, away from the map's 
   waves.heights.for_each((_, height) => { expect height.abs() < 0.005 })
 }
 
+test "a thin sea lets waves out even if it's shallower than the water that sets the time step" {
+  cliff = "#".repeat(63)
+  var waves =
+    Waves.calm(fjord_of([cliff, ".#" + "s".repeat(60) + "~", cliff], sea_depth: samples.shallow))
+  waves.heights = waves.heights.map((at, _) => (-(F64(at.column - 32) / 5.0).powi(2)).exp())
+  waves.run_for(140.0)
+  waves.heights.for_each((_, height) => { expect height.abs() < 0.05 })
+}
+
+test "the sea's damping builds up over 16 cells" {
+  row = Waves.calm(fjord_of(["." + "~".repeat(20)])).beds
+  damping = List.filled_by(21, column => F64(row.at(spot(column, 0)).damping))
+  expect damping[0] == 0.0 and damping.is_sorted()
+  expect damping.find(damping[20]) == 16
+}
+
 // Six columns of any terrain, including neighbors whose depths differ as much as they can.
 fn random_fjord(cell_size: Measure, cells: [Terrain]) -> Fjord {
   terrain =
