@@ -1,6 +1,6 @@
 import ./lettering
 import ./playback
-import ./samples { cove, scene_of, spot }
+import ./samples { cove, scene_of, splash_at, spot, timed_scene_of }
 import ./simulation
 
 fn picture(scene: Scene, survey: Survey, step: Int) -> Canvas {
@@ -219,5 +219,19 @@ test "a frame shows a crest or a trough over its own cell, and the other cells c
   heights.for_each((cell, height) => {
     is_beside_wave = cell.neighbors().any(other => [crest, trough, faint_crest].has(other))
     if height == 0.0 and not is_beside_wave { expect lightened.at(cell).abs() < 0.02 }
+  })
+}
+
+test "every block of ice shows over its own cell from its own time, in any order" {
+  // The map is 240 pixels square, 40 from the frame's left and 16 from its top.
+  ice = [splash_at(spot(0, 2), 7.5), splash_at(spot(2, 1), 2.5)]
+  scene = timed_scene_of(["...", "...", "..."], ice, [], 10)
+  survey = simulation.survey(scene)
+  screen = Display.new(scene, survey, 320)
+  playback.for_each_frame(scene, (number, snapshot) => {
+    pixels =
+      screen.frame(Snapshot { ..snapshot, heights: snapshot.heights.map((_, _) => 0.0) }).pixels
+    expect (pixels.at(spot(80, 216)).r > 0.8) == (number >= 3)  // The frames are 2.5 s apart.
+    expect pixels.at(spot(240, 136)).r > 0.8
   })
 }

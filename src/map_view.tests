@@ -28,3 +28,14 @@ test "no wave is drawn in a lake that touches the fjord at its corners" {
     if pixel == spot(10, 10) { expect paint != calm.at(pixel) }
   })
 }
+
+test "no wave is drawn on a spit of land, or behind it" {
+  fjord = fjord_of([".{each("#", "*")}."])
+  view = MapView.new(fjord, 60, 20)
+  calm = view.shade(fjord, fjord.terrain.map((_, _) => 0.0), 0.1)
+  heights = fjord.terrain.map((at, _) => if at.column == 0 { 50.0 } else { 0.0 })
+  view.shade(fjord, heights, 0.1).for_each((pixel, paint) => {
+    // A smaller change than this is under half of one level in a PPM.
+    expect ((paint.r - calm.at(pixel).r).abs() > 0.001) == (pixel.column < 20)
+  })
+}
