@@ -20,3 +20,17 @@ code=0
 "$PROGRAM" missing.json 2> error || code=$?
 [ "$code" = 2 ]
 grep -q 'no such file or folder' error
+
+# A frame is 960 pixels wide by default, and a longer film's frames are removed too.
+mkdir frames
+touch frames/frame-10000.ppm
+"$PROGRAM" channel.json --out frames | cmp - printed
+[ "$(echo frames/*)" = "frames/frame-0001.ppm frames/frame-0002.ppm" ]
+head -n 2 frames/frame-0001.ppm | grep -q '^960 '
+
+# Arrivals that can't be printed end it with 3.
+if [ -w /dev/full ]; then
+  code=0
+  "$PROGRAM" channel.json > /dev/full 2> error || code=$?
+  [ "$code" = 3 ]
+fi

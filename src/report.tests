@@ -1,0 +1,22 @@
+import ./samples { cove }
+
+const two_arrivals = Survey {
+  time_step: 2.5,
+  traces: [
+    Trace { heights: [0.0, -1.0, 0.0, 2.0], arrival: 3 },
+    Trace { heights: [0.0, 3.0, -4.0, 0.0], arrival: 1 },
+  ],
+}
+
+test "each marker's line has its own arrival, and its highest crest" {
+  expect summary(Scene.parse(cove), two_arrivals).lines() == [
+    "Time step: 2.50 s",
+    "Buoy: arrives at 7.50 s (step 3), highest 2.00 m",
+    "Lake: arrives at 2.50 s (step 1), highest 3.00 m",
+  ]
+}
+
+test "a marker's name can't add a line, or control the terminal" {
+  text = summary(Scene.parse(cove.replace("Buoy", `A\nB\u001b[2J`)), two_arrivals)
+  expect text.lines().size == 3 and not text.has(0x1b)
+}
