@@ -235,3 +235,17 @@ test "every block of ice shows over its own cell from its own time, in any order
     expect pixels.at(spot(240, 136)).r > 0.8
   })
 }
+
+test "a marker has the same number on the map and on its chart, counting from 1" {
+  frame = frame_of_three_floats(0)
+  for index, (number, column) in [("1", 9), ("2", 2), ("3", 20)] {
+    var digit = Canvas.filled(8, 10, night)
+    lettering.write(edit digit, number, vec2(-0.5, 5.0), 9.0, marker_colors[index])
+    for badge in [spot(40 * column + 20, 68), spot(26, calm_rows[index])] {
+      digit.pixels.for_each((at, pixel) => {
+        shown = frame.at(spot(badge.column - 4 + at.column, badge.row - 5 + at.row))
+        expect (shown.g - pixel.g).abs() < 0.001
+      })
+    }
+  }
+}
