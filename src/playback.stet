@@ -41,7 +41,6 @@ fn progress(number: Int, frames: Int) -> F64 {
   claim 0.0 <= result <= 1.0
   claim if number == frames { result == 1.0 }
 
-  prove F64(number) <= F64(frames)
   F64(number) / F64(frames)
 }
 
@@ -61,8 +60,6 @@ proof fn frames_are_in_order(scene: Scene, number: Int) {
   require 1 < number <= scene.frames
 
   claim frame_time(scene, number - 1) <= frame_time(scene, number)
-
-  prove progress(number - 1, scene.frames) <= progress(number, scene.frames)
 }
 
 // A claim can't name the calls of a closure, so each frame is handed over here.
@@ -114,11 +111,12 @@ pub fn for_each_frame<E>(scene: Scene, show: fn(Int, Snapshot) fails E) {
       simulation.advance(edit water, scene)
     }
 
+    // The time isn't past the scene's end, so nor is the step.
     proof simulation.steps_are_in_order(time, scene.duration, water.time_step)
+
     steps = time / water.time_step
     share = steps - steps.floor()
     heights = before.map((spot, height) => height + share * (water.heights.at(spot) - height))
-    prove water.step == step + 1
     prove (time / water.time_step).floor().to_int() == step
     prove is_blend(heights, before, water.heights, share)
     hand_over(number, Snapshot { time, step, heights }, show)

@@ -90,6 +90,8 @@ pub spec fn water_at(scene: Scene, step: Int) -> Waves? {
   if step <= 0 { return calm_water(scene) }
   before = try water_at(scene, step - 1)
   after = try advanced(before, scene)
+
+  // If this step is before any ice, so was the last one.
   prove F64(before.step) * before.time_step <= F64(after.step) * after.time_step
   after
 }
@@ -176,8 +178,6 @@ pub proof fn no_wave_crosses_land(scene: Scene, step: Int, spot: Spot) {
   prove if not scene.fjord.is_water(spot) {
     alone.has(spot) and scene.fjord.seals(alone) and gets_no_ice(scene, alone)
   }
-
-  prove is_cut_off(scene, spot)
 }
 
 spec fn are_flat_where_cut_off(scene: Scene, traces: [List<F64>]) -> Bool {
