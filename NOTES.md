@@ -24,7 +24,7 @@
 - The time step lets a wave cross 0.65 of a cell in the deepest water, even if that's in a lake. The
   number of frames and their width never change an arrival.
 - Step 0 is the calm start. The last frame is at the scene's end, and no arrival is after that.
-  A frame that falls between two steps shows a blend of them.
+  A frame that falls between two steps shows a blend of them, once the first ice has fallen.
 - Only the open sea takes energy from the waves, so a closed basin never calms down. Its damping
   builds up over 16 cells, and a thinner sea works fully only at the map's edge.
 - The waves are linear: they never break, and a trough may be lower than the bed.

@@ -22,12 +22,14 @@ spec fn is_blend(shown: Grid<F64>, before: Grid<F64>, after: Grid<F64>, share: F
 }
 
 // The snapshot has the water of its own step, blended with the next step's as far as its time says.
+// Until the first ice falls, it isn't blended.
 spec fn Snapshot.shows_water_of(self, scene: Scene) -> Bool {
   before = simulation.water_at(scene, @step) else return false
   after = simulation.water_at(scene, @step + 1) else return false
   steps = @time / before.time_step
-  steps.floor().to_int() == @step
-    and is_blend(@heights, before.heights, after.heights, steps - steps.floor())
+  is_early = every splash in scene.splashes { @time <= splash.time }
+  share = if is_early { 0.0 } else { steps - steps.floor() }
+  steps.floor().to_int() == @step and is_blend(@heights, before.heights, after.heights, share)
 }
 
 spec fn are_heights_at(scene: Scene, step: Int, heights: Grid<F64>) -> Bool {
@@ -68,7 +70,7 @@ fn hand_over<E>(number: Int, snapshot: Snapshot, show: fn(Int, Snapshot) fails E
 }
 
 // A frame that falls between two steps gets a blend of them, since the nearest step would make the
-// waves judder.
+// waves judder. Until the first ice falls it gets none of the next step, which may come after that.
 pub fn for_each_frame<E>(scene: Scene, show: fn(Int, Snapshot) fails E) {
   // Each frame has the same water that the markers measured, at the frame's own time.
   claim before hand_over(number, snapshot, _) {
@@ -115,7 +117,8 @@ pub fn for_each_frame<E>(scene: Scene, show: fn(Int, Snapshot) fails E) {
     proof simulation.steps_are_in_order(time, scene.duration, water.time_step)
 
     steps = time / water.time_step
-    share = steps - steps.floor()
+    has_ice_fallen = scene.splashes.any(splash => splash.time < time)
+    share = if has_ice_fallen { steps - steps.floor() } else { 0.0 }
     heights = before.map((spot, height) => height + share * (water.heights.at(spot) - height))
     prove (time / water.time_step).floor().to_int() == step
     prove is_blend(heights, before, water.heights, share)

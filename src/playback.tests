@@ -1,4 +1,4 @@
-import ./samples { cove, spot }
+import ./samples { Draft, cove, splash_at, spot, timed_scene_of }
 
 test "frames are evenly spaced, and show the water that the markers measured" {
   frames = each(1, 3, 100)  // 100 is more than there are steps.
@@ -20,4 +20,25 @@ test "frames are evenly spaced, and show the water that the markers measured" {
   })
 
   expect shown == frames
+}
+
+test "no frame shows a wave before the first ice falls, even within the same step" {
+  // The frames are 0.25 s apart, and the steps 0.325 s. The second frame comes just before the
+  // fall.
+  ice = [splash_at(spot(1, 0), 0.9), scene.Splash { ..splash_at(spot(0, 0), 0.55), period: 0.1 }]
+  var has_waves = List<Bool>()
+  for_each_frame(timed_scene_of([".."], ice, [], 1), (_, snapshot) => {
+    has_waves.push(snapshot.heights.at(spot(0, 0)) != 0.0)
+  })
+
+  expect has_waves == [false, false, true, true]
+}
+
+test "on any scene, every frame up to the first fall is flat" (draft: Draft) {
+  scene = draft.scene()
+  for_each_frame(scene, (_, snapshot) => {
+    if scene.splashes.all(splash => snapshot.time <= splash.time) {
+      snapshot.heights.for_each((_, height) => { expect height == 0.0 })
+    }
+  })
 }
