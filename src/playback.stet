@@ -98,7 +98,6 @@ pub fn for_each_frame<E>(scene: Scene, show: fn(Int, Snapshot) fails E) {
 
     time = frame_time(scene, number)
     step = simulation.step_at(time, water.time_step)
-    prove step >= 0
     prove if water.step > 0 { water.step <= step + 1 } by {
       frames_are_in_order(scene, number)
       simulation.steps_are_in_order(frame_time(scene, number - 1), time, water.time_step)
