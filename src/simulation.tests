@@ -164,3 +164,14 @@ test "waves reach all the water that a boat could, and nothing else" (cells: [Ce
 
   expect moved == reachable(scene)
 }
+
+test "the sea soaks waves up even where a lake, or an arm of the fjord, lies behind its shore" {
+  lines = [
+    "#".repeat(101),
+    ".".repeat(60) + "~".repeat(40) + "#",
+    each("#", ".") + "#".repeat(100),
+    ".".repeat(100) + "#",
+  ]
+  far_out = survey(scene_of(lines, [spot(30, 1)], [spot(99, 1)], 70)).traces[0]
+  expect far_out.arrival is none
+}
