@@ -1,5 +1,5 @@
 import ./grid { Grid, Spot }
-import ./samples { Cell, Draft, cove, scene_of, splash_at, spot, timed_scene_of }
+import ./samples { Cell, Choice, Draft, cove, scene_of, splash_at, spot, timed_scene_of }
 
 fn arrival_times(scene: Scene) -> List<F64> {
   measured = survey(scene)
@@ -151,8 +151,10 @@ fn reachable(scene: Scene) -> Set<Spot> {
   reached
 }
 
+fn symbols_of(cells: [Cell]) -> Text { cells.map(cell => cell.symbol).join("") }
+
 test "waves reach all the water that a boat could, and nothing else" (cells: [Cell; 24]) {
-  symbols = "." + cells.map(cell => cell.symbol).join("")
+  symbols = "." + symbols_of(cells)
   lines = List.filled_by(5, row => "{symbols[5 * row..5 * row + 5]}")
   scene = scene_of(lines, [spot(0, 0)], [], 10)
   var water = Waves.calm(scene.fjord), moved = Set<Spot>()
@@ -174,4 +176,17 @@ test "the sea soaks waves up even where a lake, or an arm of the fjord, lies beh
   ]
   far_out = survey(scene_of(lines, [spot(30, 1)], [spot(99, 1)], 70)).traces[0]
   expect far_out.arrival is none
+}
+
+// The channel has the deepest water, so both maps have the same time step.
+test "whatever lies behind a channel's cliffs might as well be rock" (
+  north: [Cell; 8],
+  south: [Cell; 8],
+  mouth: Choice,
+) {
+  (cliff, channel) = ("#".repeat(8), ".".repeat(1 + mouth) + "~".repeat(7 - mouth))
+  (above, below) = (symbols_of(north), symbols_of(south))
+  beside_anything = scene_of([above, cliff, channel, cliff, below], [spot(0, 2)], [], 10)
+  beside_rock = scene_of([cliff, cliff, channel, cliff, cliff], [spot(0, 2)], [], 10)
+  expect heights_after(beside_anything, 30) == heights_after(beside_rock, 30)
 }
