@@ -8,7 +8,8 @@
 - **May ice fall into a sealed lake?** Here it may, and those waves stay in the lake.
 
 ## Rules that must always hold
-1. Waves never cross land, and never enter a sealed lake.
+1. Waves never cross land, and never enter a sealed lake. A sealed lake has no effect on the waves
+   outside it, except that its depth may set the time step.
 2. The calculation never blows up: the time step is short enough for the deepest water.
 3. A marker's arrival is the first step at which it's above the chosen height. If it never is, it
    has no arrival.
@@ -26,8 +27,8 @@
 - Step 0 is the calm start. The last frame is at the scene's end, and no arrival is after that.
   A frame that falls between two steps shows a blend of them, once the first ice has fallen.
 - Only the open sea takes energy from the waves, so a closed basin never calms down. Its damping
-  builds up over 16 cells from the nearest other water, even if that's across land, and a thinner
-  sea works fully only at the map's edge.
+  builds up over 16 cells from the nearest other water, counted by sea and never across land. A
+  thinner sea works fully only at the map's edge.
 - The waves are linear: they never break, and a trough may be lower than the bed.
 - Each marker's chart has its own scale. The water's shading is scaled to the arrival height.
 - Names are drawn in Latin capitals, with the common accents. Any other character is drawn as a box.

@@ -67,16 +67,21 @@ pub fn Grid.for_each(self, visit: fn(Spot, T)) {
   }
 }
 
-// Counts the steps from each cell to the nearest one that `is_goal`, moving between neighbors. A
-// cell that is `limit` steps away or more gets `limit`.
-pub fn Grid.distances<T: Plain>(self, limit: Size, is_goal: pure fn(T) -> Bool) -> Grid<Int> {
+// Counts the steps from each cell to the nearest one that `is_goal`, moving between neighbors and
+// only over cells that it `can_cross`. A cell with no way that's shorter than `limit` gets `limit`.
+pub fn Grid.distances<T: Plain>(
+  self,
+  limit: Size,
+  is_goal: pure fn(T) -> Bool,
+  can_cross: pure fn(T) -> Bool,
+) -> Grid<Int> {
   var distances = @map((_, value) => if is_goal(value) { 0 } else { Int(limit) })
   var waiting = Deque<Spot>()
   @for_each((spot, value) => if is_goal(value) { waiting.push_back(spot) })
   while waiting.pop_front() is some(spot) {
     distance = distances.at(spot) + 1
     for neighbor in spot.neighbors() {
-      if distances.get(neighbor) is some(known) and distance < known {
+      if distances.get(neighbor) is some(known) and distance < known and can_cross(@at(neighbor)) {
         distances.set(neighbor, distance)
         waiting.push_back(neighbor)
       }
@@ -89,8 +94,20 @@ pub fn Grid.distances<T: Plain>(self, limit: Size, is_goal: pure fn(T) -> Bool) 
 test "distances are counted from the nearest goal, up to the limit" {
   grid = Grid.filled_by(7, 2, spot => spot.row == 0 and spot.column is 0 | 6)
   var distances = List<Int>()
-  grid.distances(3, is_goal => is_goal).for_each((_, distance) => distances.push(distance))
+  grid
+    .distances(3, is_goal => is_goal, _ => true)
+    .for_each((_, distance) => distances.push(distance))
   expect distances == [0, 1, 2, 3, 2, 1, 0, 1, 2, 3, 3, 3, 2, 1]
+}
+
+test "distances go around what can't be crossed" {
+  lines = ["o#.#.", "...#."]
+  grid = Grid.filled_by(5, 2, spot => lines[spot.row][spot.column])
+  var distances = List<Int>()
+  grid
+    .distances(9, cell => cell == 'o', cell => cell != '#')
+    .for_each((_, distance) => distances.push(distance))
+  expect distances == [0, 9, 4, 9, 9, 1, 2, 3, 9, 9]
 }
 
 test "a grid is indexed by column and row, and has nothing beyond its edges" {

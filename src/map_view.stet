@@ -76,7 +76,9 @@ data Relief {
 
 fn Relief.new(fjord: Fjord) -> Relief {
   span = max(fjord.terrain.columns, fjord.terrain.rows())
-  var inland = fjord.terrain.distances(span, cell => cell.is_water()).map((_, cells) => F32(cells))
+  var inland = fjord.terrain
+    .distances(span, is_goal: cell => cell.is_water(), can_cross: _ => true)
+    .map((_, cells) => F32(cells))
 
   // Without a blur, each step in the shoreline would run up the hillside as a ridge.
   for _ in 0..12 {

@@ -51,8 +51,8 @@ fn coupling(depth: F64, cell_size: F64, time_step: F64) -> F64 {
   gravity * depth * time_step * time_step / (cell_size * cell_size)
 }
 
-// The open sea soaks waves up. Its damping builds up over this many cells from the fjord's own
-// water, until it's `full_sea_damping` for each cell that a wave crosses.
+// The open sea soaks waves up. Its damping builds up over this many cells of sea from the fjord's
+// own water, until it's `full_sea_damping` for each cell that a wave crosses.
 const sea_ramp_cells = 16
 const full_sea_damping = 0.15
 
@@ -75,7 +75,11 @@ fn beds(fjord: Fjord, time_step: F64) -> Grid<Bed> {
     if result.has(spot) { result.at(spot).is_water == fjord.is_water(spot) }
   }
 
-  from_fjord = fjord.terrain.distances(sea_ramp_cells, cell => cell is :water(_))
+  from_fjord = fjord.terrain.distances(
+    sea_ramp_cells,
+    is_goal: cell => cell is :water(_),
+    can_cross: cell => cell.is_water(),
+  )
   fjord.terrain.map((spot, cell) => {
     strength = coupling(cell.depth(), fjord.cell_size, time_step)
     if cell is not :sea(_) { return Bed { is_water: cell.is_water(), coupling: strength } }
