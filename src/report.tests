@@ -1,4 +1,5 @@
 import ./samples { cove }
+import ./simulation
 
 const two_arrivals = Survey {
   time_step: 2.5,
@@ -19,4 +20,17 @@ test "each marker's line has its own arrival, and its highest crest" {
 test "a marker's name can't add a line, or control the terminal" {
   text = summary(Scene.parse(cove.replace("Buoy", `A\nB\u001b[2J`)), two_arrivals)
   expect text.lines().size == 3 and not text.has(0x1b)
+}
+
+test "an arrival late in a scene isn't printed as coming before the ice fell" {
+  late = Scene.parse(
+    cove
+      .replace(`"cell_size": 10`, `"cell_size": 1`)
+      .replace(`"duration": 12`, `"duration": 101`)
+      .replace(`"time": 2`, `"time": 100.1`)
+      .replace(`"period": 4`, `"period": 0.5`)
+      .replace(`"column": 9`, `"column": 2`)
+  )
+  line = summary(late, simulation.survey(late)).lines()[1]
+  expect line.words().get(3)?.to_float() is some(time) and 100.1 < time < 100.3
 }
