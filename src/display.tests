@@ -249,3 +249,24 @@ test "a marker has the same number on the map and on its chart, counting from 1"
     }
   }
 }
+
+test "an arrival's time, printed or drawn, is nearer to its own step than to any other" (
+  step: u16,
+  steps_per_minute: u16,
+) {
+  time_step = 60.0 / (1.0 + F64(steps_per_minute))
+  trace = Trace { heights: [0.0], arrival: Int(step) }
+  (_, drawn) = arrival_label(trace, step, time_step)
+  seconds = drawn.strip_suffix(" s")?.to_float() else panic("not a time")
+  expect (seconds / time_step).is_near(F64(step), 0.500001)
+  printed = report.summary(Scene.parse(cove), Survey { time_step, traces: [trace] })
+  expect printed.contains("arrives at {drawn} (step {step})")
+}
+
+test "the clock tells steps apart too, late in a scene" {
+  scene = scene_of(["...."], [], [], 200)
+  survey = simulation.survey(scene)
+  snapshot = Snapshot { time: 150.3, step: 462, heights: scene.fjord.terrain.map((_, _) => 0.0) }
+  frame = Display.new(scene, survey, 960).frame(snapshot).pixels
+  expect reads(frame, spot(816, 24), 18, muted, "150.3 s")
+}
