@@ -30,6 +30,8 @@
   builds up over 16 cells from the nearest other water, counted by sea and never across land. A
   thinner sea works fully only at the map's edge.
 - The waves are linear: they never break, and a trough may be lower than the bed.
+- A time is printed and drawn with three significant digits, or as many more as it takes to tell one
+  step from the next.
 - Each marker's chart has its own scale. The water's shading is scaled to the arrival height.
 - Names are drawn in Latin capitals, with the common accents. Any other character is drawn as a box.
 - The hills and the ice are decoration, and don't affect the waves.

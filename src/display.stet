@@ -92,7 +92,7 @@ pub fn Display.frame(self, snapshot: Snapshot) -> Canvas {
     paint: bright,
   )
   pen.write(
-    report.seconds(snapshot.time),
+    report.seconds(snapshot.time, @survey.time_step),
     vec2(side_left, header_height / 2.0),
     18.0,
     room: side_width,
@@ -207,5 +207,5 @@ fn arrival_label(trace: Trace, step: Int, time_step: F64) -> (Text, Text) {
   arrival = trace.arrival_by(step)
     else return (if step < trace.heights.size - 1 { "waiting" } else { "no arrival" }, "-")
 
-  ("first arrival", report.seconds(F64(arrival) * time_step))
+  ("first arrival", report.seconds(F64(arrival) * time_step, time_step))
 }

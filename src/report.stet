@@ -3,13 +3,16 @@ import printf
 import ./scene { Scene }
 import ./simulation { Survey, Trace }
 
-// Rounds to three significant digits, but never drops a whole unit.
-fn rounded(value: F64) -> Text {
+// Rounds to three significant digits, or to more if the last would be worth more than `grain`. It
+// never drops a whole unit.
+fn rounded(value: F64, grain: F64 = 1.0) -> Text {
   if value == 0.0 { return "0" }
-  value.to_fixed((2.0 - value.abs().log10().floor()).to_int_clamped(0, 12))
+  last_place = min(value.abs().log10() - 2.0, grain.log10()).floor()
+  value.to_fixed((-last_place).to_int_clamped(0, 12))
 }
 
-pub fn seconds(time: F64) -> Text { "{rounded(time)} s" }
+// It has enough digits to tell one step from the next.
+pub fn seconds(time: F64, time_step: F64) -> Text { "{rounded(time, grain: time_step)} s" }
 
 // To the nearest millimeter.
 pub fn signed_meters(height: F64) -> Text {
@@ -18,12 +21,12 @@ pub fn signed_meters(height: F64) -> Text {
 
 fn arrival_in_words(trace: Trace, time_step: F64) -> Text {
   step = trace.arrival else return "no arrival"
-  "arrives at {seconds(F64(step) * time_step)} (step {step})"
+  "arrives at {seconds(F64(step) * time_step, time_step)} (step {step})"
 }
 
 // A line about the time step, and then one for each marker.
 pub fn summary(scene: Scene, survey: Survey) -> Text {
-  var text = "Time step: {seconds(survey.time_step)}\n"
+  var text = "Time step: {rounded(survey.time_step)} s\n"
   for index, trace in survey.traces {
     name = printf.replace_control_chars(scene.markers[index].name)
     highest = trace.heights.max() else panic("a trace has step 0")
@@ -33,7 +36,7 @@ pub fn summary(scene: Scene, survey: Survey) -> Text {
   text
 }
 
-expect [0.0, 0.0012345, 0.325, 6.825, 71.26, 1234.6].map(rounded)
+expect [0.0, 0.0012345, 0.325, 6.825, 71.26, 1234.6].map(value => rounded(value))
   == ["0", "0.00123", "0.325", "6.83", "71.3", "1235"]
 
 expect [-0.25, -0.0001, 0.0, 1.5].map(signed_meters)
