@@ -6,6 +6,12 @@ fn written(text: Str) -> List<u8> {
   canvas.ppm()
 }
 
+// The rows of pixels from just below a capital's top to just above its baseline.
+fn body_of(text: Str) -> List<u8> {
+  ppm = written(text)
+  copy ppm.last_items(3 * 40 * 24)[3 * 40 * 8..3 * 40 * 16]
+}
+
 test "every stroke is two or more points" (symbol: Char) {
   for known in (" ABCDEFGHIJKLMNOPQRSTUVWXYZÆØÐÞ0123456789.,:!?-+/()&'{symbol}").chars {
     for stroke in strokes(known).words() {
@@ -24,4 +30,10 @@ test "an accent takes no room, and a long text shrinks to fit" {
   expect width_of("Blå", 12.0) == 36.0
   expect [100.0, 18.0].map(width => size_to_fit("Blå", 12.0, F32(width))) == [12.0, 6.0]
   expect size_to_fit("", 12.0, 100.0) == 12.0
+}
+
+test "a letter with a tilde, a cedilla or a caron isn't blotted out by a box" {
+  (accented, plain) = each(("Ñ", "N"), ("Ç", "C"), ("Č", "C"))
+  expect body_of(accented) == body_of(plain)
+  expect written(accented) != written(plain)
 }
