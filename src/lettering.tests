@@ -37,3 +37,19 @@ test "a letter with a tilde, a cedilla or a caron isn't blotted out by a box" {
   expect body_of(accented) == body_of(plain)
   expect written(accented) != written(plain)
 }
+
+test "no accent hides its letter" {
+  accent = Char.of(u32(each(0x300..0x370))) else panic("not a character")
+  expect body_of("C{accent}") == body_of("C")
+}
+
+// These are Unicode's Latin-1 and Latin Extended-A, as far as they're a letter and an accent.
+test "Europe's accented capitals all look different, from each other and from the plain ones" {
+  var capitals = Set.of("ABCDEFGHIJKLMNOPQRSTUVWXYZ".char_list().map(letter => "{letter}"))
+  for code in 0xc0..0x180 {
+    letter = "{Char.of(u32(code)) else panic("not a character")}"
+    if unicode.nfd(letter).char_count() == 2 { capitals.add(unicode.upper(letter)) }
+  }
+
+  expect Set.of(capitals.map(capital => written(capital))).size == capitals.size
+}
