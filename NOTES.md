@@ -33,7 +33,8 @@
 - A time is printed and drawn with three significant digits, or as many more as it takes to tell one
   step from the next.
 - Each marker's chart has its own scale. The water's shading is scaled to the arrival height.
-- Names are drawn in Latin capitals, with the common accents. Any other character is drawn as a box.
+- Names are drawn in Latin capitals, with the common accents. A rarer accent is left off. Any other
+  character is drawn as a box.
 - The hills and the ice are decoration, and don't affect the waves.
 - The frames that are removed from the folder are the files named `frame-`, four or more digits and
   `.ppm`. The arrivals are printed only after every new frame is saved.

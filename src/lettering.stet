@@ -59,18 +59,31 @@ table strokes(symbol: Char) -> Str {
   ')'               => "12232718"
   '&'               => "4814132233340607182846"
   '\'' or '’'       => "2223"
-  '\u{300}'         => "1021"  // This and the rest are accents: grave, acute, circumflex, diaeresis and ring.
-  '\u{301}'         => "3021"
-  '\u{302}'         => "112031"
-  '\u{308}'         => "1010 3030"
-  '\u{30a}'         => "2031221120"
   else              => "0242480802"
+}
+
+// An unknown accent is left off, since a box would hide its letter.
+table accent_strokes(accent: Char) -> Str {
+  '\u{300}'              => "1021"        // grave
+  '\u{301}'              => "3021"        // acute
+  '\u{302}'              => "112031"      // circumflex
+  '\u{303}'              => "01103140"    // tilde
+  '\u{304}'              => "1030"        // macron
+  '\u{306}'              => "00113140"    // breve
+  '\u{307}'              => "2020"        // dot
+  '\u{308}'              => "1010 3030"   // diaeresis
+  '\u{30a}'              => "2031221120"  // ring
+  '\u{30b}'              => "2011 4031"   // double acute
+  '\u{30c}'              => "102130"      // caron
+  '\u{326}' or '\u{327}' => "282919"      // comma below, cedilla
+  '\u{328}'              => "383949"      // ogonek
+  else                   => ""
 }
 
 const letter_height: F32 = 6.0
 const letter_pitch: F32 = 6.0
 
-// An accent is drawn over the letter before it.
+// An accent is drawn above or below the letter before it.
 fn is_accent(symbol: Char) -> Bool { symbol is '\u{300}'..='\u{36f}' }
 
 fn symbols_of(text: Str) -> List<Char> { unicode.nfd(unicode.upper(text)).char_list() }
@@ -93,7 +106,8 @@ pub fn write(edit canvas: Canvas, text: Str, start: Vec2, size: F32, paint: Rgb)
   for symbol in symbols_of(text) {
     if not is_accent(symbol) { letters += 1 }
     origin = start + vec2(F32(letters - 1) * letter_pitch + 1.0, -5.0) * scale
-    for stroke in strokes(symbol).words() {
+    shape = if is_accent(symbol) { accent_strokes(symbol) } else { strokes(symbol) }
+    for stroke in shape.words() {
       points = stroke.bytes.chunks(2)
         .map(pair => origin + vec2(F32(pair[0] - '0'), F32(pair[1] - '0')) * scale)
       for index in 1..points.size {

@@ -6,15 +6,17 @@ fn written(text: Str) -> List<u8> {
   canvas.ppm()
 }
 
-// The rows of pixels from just below a capital's top to just above its baseline.
+// The first capital's pixels, from just below its top to just above its baseline.
 fn body_of(text: Str) -> List<u8> {
   ppm = written(text)
-  copy ppm.last_items(3 * 40 * 24)[3 * 40 * 8..3 * 40 * 16]
+  rows = ppm.last_items(3 * 40 * 24).chunks(3 * 40).list()
+  rows[8..16].flat_map(row => copy row[..3 * 12])
 }
 
 test "every stroke is two or more points" (symbol: Char) {
-  for known in (" ABCDEFGHIJKLMNOPQRSTUVWXYZÆØÐÞ0123456789.,:!?-+/()&'{symbol}").chars {
-    for stroke in strokes(known).words() {
+  for known in symbols_of(" ABCDEFGHIJKLMNOPQRSTUVWXYZÆØÐÞÀÁÂÃĀĂĖÄÅŐČÇĄ0123456789.,:!?-+/()&'")
+      + [symbol] {
+    for stroke in "{strokes(known)} {accent_strokes(known)}".words() {
       expect stroke.size >= 4 and stroke.size % 2 == 0 and stroke.bytes.all(byte => byte.is_digit())
     }
   }
