@@ -42,3 +42,14 @@ test "on any scene, every frame up to the first fall is flat" (draft: Draft) {
     }
   })
 }
+
+test "a lake is flat until its own ice falls, though ice has fallen elsewhere" {
+  // The second frame is at 0.5 s, between the steps at 0.325 s and 0.65 s.
+  ice = [splash_at(spot(0, 0), 0.0), scene.Splash { ..splash_at(spot(2, 0), 0.55), period: 0.1 }]
+  var has_waves = List<Bool>()
+  for_each_frame(timed_scene_of([".#."], ice, [], 1), (_, snapshot) => {
+    has_waves.push(snapshot.heights.at(spot(2, 0)) != 0.0)
+  })
+
+  expect has_waves == [false, false, true, true]
+}
