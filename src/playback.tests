@@ -53,3 +53,22 @@ test "a lake is flat until its own ice falls, though ice has fallen elsewhere" {
 
   expect has_waves == [false, false, true, true]
 }
+
+fn snapshots_of(scene: Scene) -> List<Snapshot> {
+  var snapshots = List<Snapshot>()
+  for_each_frame(scene, (_, snapshot) => snapshots.push(snapshot))
+  snapshots
+}
+
+test "each frame is just as it would be without the ice that has yet to fall" (draft: Draft) {
+  // These fall between the steps: before a frame, at one and after one.
+  ice = draft.falls.map(fall => scene.Splash {
+    ..splash_at(spot(fall.place.column, fall.place.row), [0.1, 0.3, 0.5, 0.6, 0.8][fall.lateness]),
+    period: F64(1 + fall.size),
+  })
+
+  for index, snapshot in snapshots_of(timed_scene_of(draft.lines(), ice, [], 1)) {
+    fallen = ice.filter(splash => splash.time < snapshot.time)
+    expect snapshot == snapshots_of(timed_scene_of(draft.lines(), fallen, [], 1))[index]
+  }
+}
