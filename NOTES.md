@@ -14,7 +14,7 @@
 3. A marker's arrival is the first step at which it's above the chosen height. If it never is, it
    has no arrival.
 4. Waves slow down in shallows, bounce off cliffs and die away in the open sea.
-5. Nothing moves before the first ice falls.
+5. Nothing moves before the first ice falls, and no frame shows a splash before its own ice falls.
 6. A frame shows the same traces and arrivals that were measured, and none before its time.
 
 ## Other rules that a user would notice
@@ -25,7 +25,7 @@
 - The time step lets a wave cross 0.65 of a cell in the deepest water, even if that's in a lake. The
   number of frames and their width never change an arrival.
 - Step 0 is the calm start. The last frame is at the scene's end, and no arrival is after that.
-  A frame that falls between two steps shows a blend of them, once the first ice has fallen.
+  A frame that falls between two steps shows a blend of them, without the ice that has yet to fall.
 - Only the open sea takes energy from the waves, so a closed basin never calms down. Its damping
   builds up over 16 cells from the nearest other water, counted by sea and never across land. A
   thinner sea works fully only at the map's edge.

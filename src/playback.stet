@@ -22,18 +22,13 @@ spec fn is_blend(shown: Grid<F64>, before: Grid<F64>, after: Grid<F64>, share: F
 }
 
 // The snapshot has the water of its own step, blended with the next step's as far as its time says.
-// Until the first ice falls, it isn't blended.
+// That next step is worked out without the ice that has yet to fall.
 spec fn Snapshot.shows_water_of(self, scene: Scene) -> Bool {
   before = simulation.water_at(scene, @step) else return false
-  after = simulation.water_at(scene, @step + 1) else return false
+  after = simulation.advanced(before, scene, cutoff: @time) else return false
   steps = @time / before.time_step
-  is_early = every splash in scene.splashes { @time <= splash.time }
-  share = if is_early { 0.0 } else { steps - steps.floor() }
-  steps.floor().to_int() == @step and is_blend(@heights, before.heights, after.heights, share)
-}
-
-spec fn are_heights_at(scene: Scene, step: Int, heights: Grid<F64>) -> Bool {
-  simulation.water_at(scene, step) is some(water) and identical(heights, water.heights)
+  steps.floor().to_int() == @step
+    and is_blend(@heights, before.heights, after.heights, steps - steps.floor())
 }
 
 // The share of the scene that has passed at a frame. They're numbered from 1 and evenly spaced.
@@ -70,7 +65,8 @@ fn hand_over<E>(number: Int, snapshot: Snapshot, show: fn(Int, Snapshot) fails E
 }
 
 // A frame that falls between two steps gets a blend of them, since the nearest step would make the
-// waves judder. Until the first ice falls it gets none of the next step, which may come after that.
+// waves judder. Ice that falls after the frame is left out of the later step, or it would show
+// early.
 pub fn for_each_frame<E>(scene: Scene, show: fn(Int, Snapshot) fails E) {
   // Each frame has the same water that the markers measured, at the frame's own time.
   claim before hand_over(number, snapshot, _) {
@@ -87,40 +83,37 @@ pub fn for_each_frame<E>(scene: Scene, show: fn(Int, Snapshot) fails E) {
   claim if succeeds { hand_over.calls.size == scene.frames }
 
   var water = Waves.calm(scene.fjord)
-  var before = water.heights
   for number in 1..=scene.frames {
     invariant water.step >= 0 and identical(simulation.water_at(scene, water.step), some(water))
     invariant if water.step > 0 {
       number > 1
-        and water.step - 1 == simulation.step_at(frame_time(scene, number - 1), water.time_step)
-        and are_heights_at(scene, water.step - 1, before)
+        and water.step == simulation.step_at(frame_time(scene, number - 1), water.time_step)
     }
 
     time = frame_time(scene, number)
     step = simulation.step_at(time, water.time_step)
-    prove if water.step > 0 { water.step <= step + 1 } by {
+    prove if water.step > 0 { water.step <= step } by {
       frames_are_in_order(scene, number)
       simulation.steps_are_in_order(frame_time(scene, number - 1), time, water.time_step)
-    }
-
-    while water.step <= step {
-      invariant identical(simulation.water_at(scene, water.step), some(water))
-      invariant 0 <= water.step <= step + 1
-      invariant if water.step > step { are_heights_at(scene, step, before) }
-
-      if water.step == step { before = water.heights }
-      simulation.advance(edit water, scene)
     }
 
     // The time isn't past the scene's end, so nor is the step.
     proof simulation.steps_are_in_order(time, scene.duration, water.time_step)
 
+    while water.step < step {
+      invariant identical(simulation.water_at(scene, water.step), some(water))
+      invariant 0 <= water.step <= step
+
+      simulation.advance(edit water, scene)
+    }
+
+    var next = copy water
+    simulation.advance(edit next, scene, cutoff: time)
     steps = time / water.time_step
-    has_ice_fallen = scene.splashes.any(splash => splash.time < time)
-    share = if has_ice_fallen { steps - steps.floor() } else { 0.0 }
-    heights = before.map((spot, height) => height + share * (water.heights.at(spot) - height))
+    share = steps - steps.floor()
+    heights = water.heights.map((spot, height) => height + share * (next.heights.at(spot) - height))
     prove (time / water.time_step).floor().to_int() == step
-    prove is_blend(heights, before, water.heights, share)
+    prove is_blend(heights, water.heights, next.heights, share)
     hand_over(number, Snapshot { time, step, heights }, show)
   }
 }

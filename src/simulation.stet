@@ -31,9 +31,21 @@ spec fn is_before_any_ice(scene: Scene, step: Int, time_step: F64) -> Bool {
   every splash in scene.splashes { F64(step) * time_step <= splash.time }
 }
 
-// Moves the scene on by one step. A splash only ever raises its own cell, so it can't reach over a
-// spit of land, however large it is.
-pub fn advance(edit water: Waves, scene: Scene) {
+// Adds what each block pushed aside during the step that the water has just taken. A splash only
+// ever raises its own cell, so it can't reach over a spit of land, however large it is.
+fn drop_ice(edit water: Waves, cell_size: F64, ice: [Splash]) {
+  start = F64(water.step - 1) * water.time_step
+  end = F64(water.step) * water.time_step
+  for splash in ice {
+    water.raise(
+      splash.spot(),
+      (displaced_by(splash, end) - displaced_by(splash, start)) / (cell_size * cell_size),
+    )
+  }
+}
+
+// Moves the scene on by one step. Ice that falls at `cutoff` or later is left out.
+pub fn advance(edit water: Waves, scene: Scene, cutoff: F64 = F64.max_value()) {
   claim water.step == old water.step + 1
 
   // No wave enters a sealed region, unless ice falls into it.
@@ -43,28 +55,36 @@ pub fn advance(edit water: Waves, scene: Scene) {
     }
   }
 
+  // Nothing moves before the first ice falls.
   claim if (old water).is_still() and is_before_any_ice(scene, water.step, water.time_step) {
     water.is_still()
   }
 
-  start = F64(water.step) * water.time_step
+  // Nor does ice that's left out move anything.
+  claim if (old water).is_still() and every splash in scene.splashes { cutoff <= splash.time } {
+    water.is_still()
+  }
+
   water.advance()
   end = F64(water.step) * water.time_step
-  cell_area = scene.fjord.cell_size * scene.fjord.cell_size
-  for splash in scene.splashes {
-    if end <= splash.time { continue }
-    water.raise(
-      splash.spot(),
-      (displaced_by(splash, end) - displaced_by(splash, start)) / cell_area,
-    )
-  }
+  fallen = scene.splashes.filter(splash => splash.time < end and splash.time < cutoff)
+  drop_ice(edit water, scene.fjord.cell_size, fallen)
 }
 
 // `advance` in a form that a claim can call. To a proof, it's none if `advance` doesn't return.
-fn advanced(water: Waves, scene: Scene) -> Waves? {
+pub fn advanced(water: Waves, scene: Scene, cutoff: F64 = F64.max_value()) -> Waves? {
   var next = copy water
-  advance(edit next, scene)
+  advance(edit next, scene, cutoff)
   next
+}
+
+// A cutoff changes nothing, unless ice falls between it and the step's end.
+pub proof fn cutoff_only_leaves_out_ice(water: Waves, scene: Scene, cutoff: F64) {
+  require every splash in scene.splashes {
+    splash.time < cutoff or F64(water.step + 1) * water.time_step <= splash.time
+  }
+
+  claim identical(advanced(water, scene, cutoff), advanced(water, scene))
 }
 
 fn calm_water(scene: Scene) -> Waves? { Waves.calm(scene.fjord) }

@@ -108,7 +108,7 @@ data Outflow { east: F64, south: F64 }
 pub type Waves {
   pub readonly time_step: F64,
   pub readonly step: Int = 0,
-  beds: Grid<Bed>,
+  beds: Frozen<Grid<Bed>>,          // shared, since each frame copies the water
   pub readonly heights: Grid<F64>,  // in meters above the calm level
   outflows: Grid<Outflow>,
 }
@@ -156,7 +156,7 @@ pub fn Waves.calm(fjord: Fjord) -> Waves {
   seconds = time_step(fjord)
   Waves {
     time_step: seconds,
-    beds: beds(fjord, seconds),
+    beds: Frozen.of(beds(fjord, seconds)),
     heights: fjord.terrain.map((_, _) => 0.0),
     outflows: fjord.terrain.map((_, _) => Outflow { east: 0.0, south: 0.0 }),
   }
