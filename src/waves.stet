@@ -18,6 +18,11 @@ pub fn deepest_water(fjord: Fjord) -> Measure {
     if fjord.terrain.has(spot) { fjord.terrain.at(spot).depth() <= result }
   }
 
+  // Some cell really is that deep, unless it's the least depth that there can be.
+  claim result == 0.001 or any spot: Spot {
+    fjord.terrain.has(spot) and fjord.terrain.at(spot).depth() == result
+  }
+
   var deepest: Measure = 0.001
   for row in 0..fjord.terrain.rows() {
     for column in 0..fjord.terrain.columns {
