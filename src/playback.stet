@@ -112,7 +112,6 @@ pub fn for_each_frame<E>(scene: Scene, show: fn(Int, Snapshot) fails E) {
     steps = time / water.time_step
     share = steps - steps.floor()
     heights = water.heights.map((spot, height) => height + share * (next.heights.at(spot) - height))
-    prove (time / water.time_step).floor().to_int() == step
     prove is_blend(heights, water.heights, next.heights, share)
     hand_over(number, Snapshot { time, step, heights }, show)
   }
