@@ -6,6 +6,15 @@
 - **Does water that touches only at a corner connect?** Here it doesn't, so a diagonal line of land
   seals a lake.
 - **May ice fall into a sealed lake?** Here it may, and those waves stay in the lake.
+- **Should a thin sea that ends at a cliff still soak waves up?** Here the cliff wins. Five cells of
+  sea let a wave reach it at 94% of its height, ten at 64% and sixteen at 17%. The alternative is to
+  treat such a cliff as more sea, or to refuse the map.
+- **Should a splash that's too quick for the grid be refused?** Here it's played with no warning. With
+  waves two cells long, two markers at the same distance read 0.12 m and 1.25 m.
+- **Should an arrival be held back until a real wave could be there?** Here it isn't, since the spec
+  says the first step. With an arrival height of 1 mm and a wave of 16 m, it's 2.7 s early in 40 s.
+- **Should names have more characters?** Here Ŋ, Đ, Ŧ, Ł, Œ, double quotes, `;`, `#`, `%` and `°` are
+  among those drawn as boxes, with no warning.
 
 ## Rules that must always hold
 1. Waves never cross land, and never enter a sealed lake. A sealed lake has no effect on the waves
@@ -35,6 +44,8 @@
 - Each marker's chart has its own scale. The water's shading is scaled to the arrival height.
 - Names are drawn in Latin capitals, with the common accents. A rarer accent is left off. Any other
   character is drawn as a box.
+- On a map with more cells than the frame has pixels, a thin strip of land may not show, though it
+  still stops the waves.
 - The hills and the ice are decoration, and don't affect the waves.
 - The frames that are removed from the folder are the files named `frame-`, four or more digits and
   `.ppm`. The arrivals are printed only after every new frame is saved.
