@@ -1,30 +1,26 @@
 # Notes
 
 ## Open questions about the spec
-- **Does a trough count as passing the chosen height?** Here it doesn't. A marker has to rise above
-  the height, and exactly reaching it isn't enough.
-- **Does water that touches only at a corner connect?** Here it doesn't, so a diagonal line of land
-  seals a lake.
-- **May ice fall into a sealed lake?** Here it may, and those waves stay in the lake.
-- **Should a thin sea that ends at a cliff still soak waves up?** Here the cliff wins. Five cells of
-  sea let a wave reach it at 94% of its height, ten at 64% and sixteen at 17%. The alternative is to
-  treat such a cliff as more sea, or to refuse the map.
-- **Should a splash that's too quick for the grid be refused?** Here it's played with no warning. With
-  waves two cells long, two markers at the same distance read 0.12 m and 1.25 m.
-- **Should an arrival be held back until a real wave could be there?** Here it isn't, since the spec
-  says the first step. With an arrival height of 1 mm and a wave of 16 m, it's 2.7 s early in 40 s.
-- **Should names have more characters?** Here Ŋ, Đ, Ŧ, Ł, Œ, double quotes, `;`, `#`, `%` and `°` are
-  among those drawn as boxes, with no warning.
+- **What should a warning say if no allowed period would do?** With cells some 10,000 km wide or
+  more, the least period can be over a billion seconds. Here the warning still gives it, though a
+  scene that uses it is refused.
 
 ## Rules that must always hold
 1. Waves never cross land, and never enter a sealed lake. A sealed lake has no effect on the waves
-   outside it, except that its depth may set the time step.
+   outside it, except that its depth may set the time step. Water doesn't connect at a corner, so a
+   diagonal line of land seals a lake. Ice may fall into a lake, and those waves stay in it.
 2. The calculation never blows up: the time step is short enough for the deepest water.
 3. A marker's arrival is the first step at which it's above the chosen height. If it never is, it
-   has no arrival.
-4. Waves slow down in shallows, bounce off cliffs and die away in the open sea.
+   has no arrival. A trough isn't an arrival, and nor is exactly reaching the height. An arrival is
+   never held back, however small the height.
+4. Waves slow down in shallows, bounce off cliffs and die away in the open sea. A cliff reflects,
+   even behind sea.
 5. Nothing moves before the first ice falls, and no frame shows a splash before its own ice falls.
 6. A frame shows the same traces and arrivals that were measured, and none before its time.
+7. A warning never changes standard output, a frame or the exit code. Only a box, a splash that's
+   too quick or a thin sea gets one, and a scene that's refused gets only its refusal.
+8. A title or a name is warned of exactly when it's drawn with a box.
+9. Using the period that a warning gives ends that warning.
 
 ## Other rules that a user would notice
 - Sizes, depths, volumes, periods, the duration and the arrival height must be from 0.001 to a
@@ -44,6 +40,10 @@
 - Each marker's chart has its own scale. The water's shading is scaled to the arrival height.
 - Names are drawn in Latin capitals, with the common accents. A rarer accent is left off. Any other
   character is drawn as a box.
+- Warnings come before the scene plays: the title, the markers in order, the splashes in order, and
+  then the thin seas by their first cells, reading row by row.
+- A splash that's too quick is warned of even if it falls after the scene's end. Waves of exactly ten
+  cells aren't too quick.
 - On a map with more cells than the frame has pixels, a thin strip of land may not show, though it
   still stops the waves.
 - The hills and the ice are decoration, and don't affect the waves.
