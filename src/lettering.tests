@@ -55,3 +55,8 @@ test "Europe's accented capitals all look different, from each other and from th
 
   expect Set.of(capitals.map(capital => written(capital))).size == capitals.size
 }
+
+test "a Sami name, a buoy's number and a title with quotes and degrees have no boxes" {
+  text = each("Porsáŋgu", "Buoy #2", "Øksfjordjøkelen “Jiehkki” 70° N")
+  expect text.char_list().filter(character => written("{character}") == written("氷")) == []
+}
