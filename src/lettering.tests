@@ -13,9 +13,22 @@ fn body_of(text: Str) -> List<u8> {
   rows[8..16].flat_map(row => copy row[..3 * 12])
 }
 
+fn characters(first: u32, last: u32) -> List<Char> {
+  var found = List<Char>()
+  for code in first..=last {
+    if Char.of(code) is some(character) { found.push(character) }
+  }
+
+  found
+}
+
+// Printable ASCII, and the other letters and signs that a name may have, apart from accents.
+fn alphabet() -> List<Char> {
+  characters(0x20, 0x7e) + "ÆæØøÐðÞþŊŋĐđŦŧŁłŒœ°‘’“”«»–—".char_list()
+}
+
 test "every stroke is two or more points" (symbol: Char) {
-  for known in symbols_of(" ABCDEFGHIJKLMNOPQRSTUVWXYZÆØÐÞÀÁÂÃĀĂĖÄÅŐČÇĄ0123456789.,:!?-+/()&'")
-      + [symbol] {
+  for known in alphabet() + symbols_of("ÀÁÂÃĀĂĖÄÅŐČÇĄ") + [symbol] {
     for stroke in "{strokes(known)} {accent_strokes(known)}".words() {
       expect stroke.size >= 4 and stroke.size % 2 == 0 and stroke.bytes.all(byte => byte.is_digit())
     }
@@ -59,4 +72,24 @@ test "Europe's accented capitals all look different, from each other and from th
 test "a Sami name, a buoy's number and a title with quotes and degrees have no boxes" {
   text = each("Porsáŋgu", "Buoy #2", "Øksfjordjøkelen “Jiehkki” 70° N")
   expect text.char_list().filter(character => written("{character}") == written("氷")) == []
+}
+
+// The character that this one is meant to look like, which for most is itself.
+fn twin_of(character: Char) -> Char {
+  match character {
+    'Đ' | 'đ' => 'Ð'
+    '‘' | '’' => '\''
+    '“' | '”' => '"'
+    '–' | '—' => '-'
+    else => unicode.upper_char(character)
+  }
+}
+
+test "each letter and sign looks like its twin, and like no other, nor like the box" {
+  var looks = Map<List<u8>, Char>()
+  for character in ['氷'] + alphabet() + "ŅŇŃŢŤĻĽĹĎ".char_list() {
+    (look, twin) = (written("{character}"), twin_of(character))
+    expect look == written("{twin}")
+    expect looks.get_or_insert(look, twin) == twin
+  }
 }
