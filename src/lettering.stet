@@ -6,60 +6,87 @@ import ./canvas { Canvas }
 // Each word is one stroke, and each pair of digits in it is a point: x from 0 to 4, and then y,
 // from 2 at the top of a capital to 8 at the baseline. An unknown character is drawn as a box.
 table strokes(symbol: Char) -> Str {
-  ' '               => ""
-  'A'               => "082248 1636"
-  'B'               => "3544433202083847463505"
-  'C'               => "4332120307183847"
-  'D'               => "02224446280802"
-  'E'               => "42020848 0535"
-  'F'               => "420208 0535"
-  'G'               => "43321203071838474525"
-  'H'               => "0208 4248 0545"
-  'I'               => "1232 2228 1838"
-  'J'               => "4247381807"
-  'K'               => "0208 4206 1548"
-  'L'               => "020848"
-  'M'               => "0802264248"
-  'N'               => "08024842"
-  'O'               => "123243473818070312"
-  'P'               => "08023243443505"
-  'Q'               => "123243473818070312 2649"
-  'R'               => "08023243443505 2548"
-  'S'               => "433212030415354647381807"
-  'T'               => "0242 2228"
-  'U'               => "020718384742"
-  'V'               => "022842"
-  'W'               => "0218243842"
-  'X'               => "0248 4208"
-  'Y'               => "022542 2528"
-  'Z'               => "02420848"
-  'Æ'               => "082242 222848 1636 2545"
-  'Ø'               => "123243473818070312 0842"
-  'Ð'               => "12324347381812 0525"
-  'Þ'               => "0208 033344463707"
-  '0'               => "123243473818070312 2525"
-  '1'               => "132228 1838"
-  '2'               => "03123243440848"
-  '3'               => "03123243443525 354647381807"
-  '4'               => "38320646"
-  '5'               => "420204344547381807"
-  '6'               => "32120307183847463505"
-  '7'               => "024218"
-  '8'               => "15040312324344351506071838474635"
-  '9'               => "18384743321203041545"
-  '.'               => "2828"
-  ','               => "2819"
-  ':'               => "2424 2727"
-  '!'               => "2226 2828"
-  '?'               => "03123243442526 2828"
-  '-' or '–' or '—' => "1535"
-  '+'               => "0545 2327"
-  '/'               => "0842"
-  '('               => "32232738"
-  ')'               => "12232718"
-  '&'               => "4814132233340607182846"
-  '\'' or '’'       => "2223"
-  else              => "0242480802"
+  ' '                => ""
+  'A'                => "082248 1636"
+  'B'                => "3544433202083847463505"
+  'C'                => "4332120307183847"
+  'D'                => "02224446280802"
+  'E'                => "42020848 0535"
+  'F'                => "420208 0535"
+  'G'                => "43321203071838474525"
+  'H'                => "0208 4248 0545"
+  'I'                => "1232 2228 1838"
+  'J'                => "4247381807"
+  'K'                => "0208 4206 1548"
+  'L'                => "020848"
+  'M'                => "0802264248"
+  'N'                => "08024842"
+  'O'                => "123243473818070312"
+  'P'                => "08023243443505"
+  'Q'                => "123243473818070312 2649"
+  'R'                => "08023243443505 2548"
+  'S'                => "433212030415354647381807"
+  'T'                => "0242 2228"
+  'U'                => "020718384742"
+  'V'                => "022842"
+  'W'                => "0218243842"
+  'X'                => "0248 4208"
+  'Y'                => "022542 2528"
+  'Z'                => "02420848"
+  'Æ'                => "082242 222848 1636 2545"
+  'Ø'                => "123243473818070312 0842"
+  'Ð' or 'Đ'         => "12324347381812 0525"
+  'Þ'                => "0208 033344463707"
+  'Ŋ'                => "080246 42483929"
+  'Ŧ'                => "0242 2228 1535"
+  'Ł'                => "121848 0634"
+  'Œ'                => "421203071848 2228 2545"
+  '0'                => "123243473818070312 2525"
+  '1'                => "132228 1838"
+  '2'                => "03123243440848"
+  '3'                => "03123243443525 354647381807"
+  '4'                => "38320646"
+  '5'                => "420204344547381807"
+  '6'                => "32120307183847463505"
+  '7'                => "024218"
+  '8'                => "15040312324344351506071838474635"
+  '9'                => "18384743321203041545"
+  '.'                => "2828"
+  ','                => "2819"
+  ':'                => "2424 2727"
+  '!'                => "2226 2828"
+  '?'                => "03123243442526 2828"
+  '-' or '–' or '—'  => "1535"
+  '+'                => "0545 2327"
+  '/'                => "0842"
+  '('                => "32232738"
+  ')'                => "12232718"
+  '&'                => "4814132233340607182846"
+  '\'' or '‘' or '’' => "2223"
+  '"' or '“' or '”'  => "1213 3233"
+  '«'                => "240526 442546"
+  '»'                => "042506 244526"
+  '°'                => "2233241322"
+  ';'                => "2424 2719"
+  '#'                => "1218 3238 0444 0646"
+  '$'                => "4313041535463707 2228"
+  '%'                => "0842 0212130302 3747483837"
+  '*'                => "2327 0446 0644"
+  '<'                => "430547"
+  '='                => "0444 0646"
+  '>'                => "034507"
+  '@'                => "36342415264643321203071838"
+  '['                => "32121838"
+  '\\'               => "0248"
+  ']'                => "12323818"
+  '^'                => "042244"
+  '_'                => "0949"
+  '`'                => "1223"
+  '{'                => "423223241526273848"
+  '|'                => "2129"
+  '}'                => "021223243526271808"
+  '~'                => "05143645"
+  else               => "0242480802"
 }
 
 // An unknown accent is left off, since a box would hide its letter.
@@ -86,7 +113,14 @@ const letter_pitch: F32 = 6.0
 // An accent is drawn above or below the letter before it.
 fn is_accent(symbol: Char) -> Bool { symbol is '\u{300}'..='\u{36f}' }
 
-fn symbols_of(text: Str) -> List<Char> { unicode.nfd(unicode.upper(text)).char_list() }
+// The capitals, signs and accents that one character is drawn as.
+fn parts_of(character: Char) -> List<Char> {
+  // Unicode takes their slash for an accent, and without it they'd say the opposite.
+  if character is '≠' | '≮' | '≯' { return [character] }
+  unicode.nfd(unicode.upper("{character}")).char_list()
+}
+
+fn symbols_of(text: Str) -> List<Char> { text.char_list().flat_map(parts_of) }
 
 // A text's `size` is the height of its capitals, in pixels.
 pub fn width_of(text: Str, size: F32) -> F32 {

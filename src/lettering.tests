@@ -93,3 +93,7 @@ test "each letter and sign looks like its twin, and like no other, nor like the 
     expect looks.get_or_insert(look, twin) == twin
   }
 }
+
+test "a sign that's struck out is a box, and never its own opposite" {
+  expect written(each("≠", "≮", "≯")) == written("氷")
+}
