@@ -86,8 +86,10 @@ table strokes(symbol: Char) -> Str {
   '|'                => "2129"
   '}'                => "021223243526271808"
   '~'                => "05143645"
-  else               => "0242480802"
+  else               => box
 }
+
+const box = "0242480802"
 
 // An unknown accent is left off, since a box would hide its letter.
 table accent_strokes(accent: Char) -> Str {
@@ -122,6 +124,15 @@ fn parts_of(character: Char) -> List<Char> {
 
 fn symbols_of(text: Str) -> List<Char> { text.char_list().flat_map(parts_of) }
 
+fn shape_of(symbol: Char) -> Str {
+  if is_accent(symbol) { accent_strokes(symbol) } else { strokes(symbol) }
+}
+
+// The first character that's drawn with a box, as the text has it.
+pub fn first_boxed(text: Str) -> Char? {
+  text.chars.first_where(character => parts_of(character).any(symbol => shape_of(symbol) == box))
+}
+
 // A text's `size` is the height of its capitals, in pixels.
 pub fn width_of(text: Str, size: F32) -> F32 {
   F32(symbols_of(text).count(symbol => not is_accent(symbol))) * letter_pitch * size / letter_height
@@ -140,8 +151,7 @@ pub fn write(edit canvas: Canvas, text: Str, start: Vec2, size: F32, paint: Rgb)
   for symbol in symbols_of(text) {
     if not is_accent(symbol) { letters += 1 }
     origin = start + vec2(F32(letters - 1) * letter_pitch + 1.0, -5.0) * scale
-    shape = if is_accent(symbol) { accent_strokes(symbol) } else { strokes(symbol) }
-    for stroke in shape.words() {
+    for stroke in shape_of(symbol).words() {
       points = stroke.bytes.chunks(2)
         .map(pair => origin + vec2(F32(pair[0] - '0'), F32(pair[1] - '0')) * scale)
       for index in 1..points.size {

@@ -97,3 +97,22 @@ test "each letter and sign looks like its twin, and like no other, nor like the 
 test "a sign that's struck out is a box, and never its own opposite" {
   expect written(each("≠", "≮", "≯")) == written("氷")
 }
+
+// Whether every pixel of a box is lit, in any of the three places that one character can fill.
+fn shows_box(text: Str, boxes: [List<u8>]) -> Bool {
+  shown = written(text)
+  boxes.any(lit => every index, level in lit { shown[index] >= level })
+}
+
+fn lone_boxes() -> List<List<u8>> { ["氷", " 氷", "  氷"].map(text => written(text)) }
+
+test "a European letter or sign is called boxed exactly when its pixels show a box" {
+  boxes = lone_boxes()
+  for character in characters(0, 0x52f) + characters(0x1e00, 0x22ff) + characters(0xfb00, 0xfb06) {
+    expect (first_boxed("{character}") == character) == shows_box("{character}", boxes)
+  }
+}
+
+test "so is any other character" (character: Char) {
+  expect (first_boxed("{character}") == character) == shows_box("{character}", lone_boxes())
+}

@@ -8,6 +8,7 @@ import ./playback
 import ./report
 import ./scene { Scene }
 import ./simulation { Survey }
+import ./warnings
 
 // Plays a scene of ice falling into a fjord, and prints when the waves arrive at each marker.
 data Options {
@@ -43,6 +44,8 @@ fn main() -> u8 {
       io.Error(problem) => complain(exit_bad_input, "{problem}")
     }
   }
+
+  for warning in warnings.about(scene) { io.print_error("ripples: warning: {warning}") }
 
   survey = simulation.survey(scene)
   if options.out is some(folder) {

@@ -102,3 +102,62 @@ test "frames that can't be saved end it with 3" with scenarios {
     expect read_file("cove.json") == cove
   })
 }
+
+// A channel from a glacier to the sea, with nothing to warn of.
+const channel = """
+  \{
+    "title": "A channel", "cell_size": 10, "duration": 30, "frames": 2, "arrival_height": 0.1,
+    "splashes": [\{"column": 1, "row": 1, "time": 0, "volume": 500, "period": 8}],
+    "markers": [\{"name": "Buoy", "column": 12, "row": 1}],
+    "depths": \{".": 40, "~": 40, "s": 10},
+    "map": ["######################", "*...................~~", "######################"]
+  }
+  """
+
+const channel_summary = "Time step: 0.328 s\nBuoy: arrives at 6.89 s (step 21), highest 1.27 m\n"
+
+fn play(scene: Str, options: Str = "") -> CommandResult {
+  write_file("scene.json", scene)
+  run_command("scene.json {options}")
+}
+
+const filming = "--out film --width 320"
+
+test "real names get no warning, and one with a box does, with or without frames" with scenarios {
+  (first, second, stderr) = each(
+    ("Porsáŋgu", "Buoy #2", ""),
+    ("Guođđu", "Pier жук", "ripples: warning: markers[1]: U+0436 is drawn as a box\n"),
+  )
+  scene = channel
+    .replace("A channel", "Øksfjordjøkelen “Jiehkki” 70° N")
+    .replace(
+      `"Buoy", "column": 12`,
+      "\"{first}\", \"column\": 8, \"row\": 1}, \{\"name\": \"{second}\", \"column\": 15",
+    )
+  stdout = """
+    Time step: 0.328 s
+    {first}: arrives at 4.92 s (step 15), highest 1.29 m
+    {second}: arrives at 8.53 s (step 26), highest 1.30 m
+
+    """
+  with_tool(() => {
+    expect play(scene, each("", filming)) == CommandResult { stdout, stderr }
+  })
+}
+
+test "a title with a box gets a warning" with scenarios {
+  with_tool(() => {
+    expect play(channel.replace("A channel", "Ice 🧊 氷"), each("", filming)) == CommandResult {
+      stdout: channel_summary,
+      stderr: "ripples: warning: title: U+1F9CA is drawn as a box\n",
+    }
+  })
+}
+
+test "a scene that's refused gets only its refusal" with scenarios {
+  scene = channel.replace("A channel", "氷").replace(`"column": 12`, `"column": 0`)
+  with_tool(() => {
+    expect play(scene)
+      == CommandResult { exit_code: 2, stderr: "ripples: markers[0]: column 0, row 1 is on land\n" }
+  })
+}
