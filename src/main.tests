@@ -13,9 +13,13 @@ const cove_summary = """
 
   """
 
+// The cove's waves are eight cells long.
+const cove_warning =
+  "ripples: warning: splashes[0]: too quick for the grid, use a period of 5.05 s or more\n"
+
 test "it prints each marker's arrival" with scenarios {
   with_tool(() => {
-    expect run_command("cove.json") == CommandResult { stdout: cove_summary }
+    expect run_command("cove.json") == CommandResult { stdout: cove_summary, stderr: cove_warning }
   })
 }
 
@@ -39,7 +43,8 @@ test "it saves the frames in place of old ones, and leaves other files alone" wi
     expect read_file_bytes("film/frame-0004.ppm") is not none
     for name in others { write_file("film/{name}", "mine") }
 
-    expect run_command("cove.json --out film --width 320") == CommandResult { stdout: cove_summary }
+    expect run_command("cove.json --out film --width 320")
+      == CommandResult { stdout: cove_summary, stderr: cove_warning }
     for number in 1..=3 {
       expect read_file_bytes("film/frame-000{number}.ppm") is some(ppm)
         and ppm.starts_with("P6\n320 ")
@@ -150,6 +155,36 @@ test "a title with a box gets a warning" with scenarios {
     expect play(channel.replace("A channel", "Ice 🧊 氷"), each("", filming)) == CommandResult {
       stdout: channel_summary,
       stderr: "ripples: warning: title: U+1F9CA is drawn as a box\n",
+    }
+  })
+}
+
+test "a splash that's too quick gets a warning, until it has the period that's given"
+    with scenarios {
+  coarse = channel
+    .replace(`"cell_size": 10, "duration": 30`, `"cell_size": 50, "duration": 60`)
+    .replace(": 40", ": 100")
+    .replace("500", "5000")
+  with_tool(() => {
+    expect play(coarse.replace(`"period": 8`, `"period": 6.39`)) == CommandResult {
+      stdout: "Time step: 1.04 s\nBuoy: arrives at 18.7 s (step 18), highest 1.22 m\n",
+      stderr: "ripples: warning: splashes[0]: too quick for the grid, use a period of 15.97 s or more\n",
+    }
+
+    expect play(coarse.replace(`"period": 8`, `"period": 15.97`)).stderr == ""
+  })
+}
+
+test "a later splash in the shallows gets a warning, where a deep one like it doesn't"
+    with scenarios {
+  scene = channel
+    .replace("######################", "####################")
+    .replace(".........~~", "sssssssss")
+    .replace(`8}]`, `8}, {"column": 18, "row": 1, "time": 5, "volume": 500, "period": 8}]`)
+  with_tool(() => {
+    expect play(scene) == CommandResult {
+      stdout: "Time step: 0.328 s\nBuoy: arrives at 7.55 s (step 23), highest 2.32 m\n",
+      stderr: "ripples: warning: splashes[1]: too quick for the grid, use a period of 10.10 s or more\n",
     }
   })
 }

@@ -1,10 +1,45 @@
 // Finds what would mislead visitors, in a scene that can still be played.
+import ./fjord { Fjord, Measure }
 import ./lettering
-import ./scene { Scene }
+import ./scene { Scene, Splash }
+import ./waves
+
+// A wave that's fewer cells long than this is ragged.
+const least_wave_cells = 10.0
+
+// The share by which a few steps of arithmetic can be off. It's allowed for, so that a wave of just
+// the least length gets no warning, and a period of whole hundredths isn't rounded up to the next.
+const rounding_error = 1e-15
 
 fn box_warning(label: Str, text: Str) -> Text? {
   character = try lettering.first_boxed(text)
   "{label}: U+{Int(character).hex(4).upper_ascii()} is drawn as a box"
+}
+
+// Rounds up to two decimals. A plain `ceil` could fall short, since the product is rounded first.
+fn rounded_up(seconds: F64) -> F64 {
+  claim if 0.0 <= seconds <= 1e12 { seconds <= result <= seconds + 0.011 }
+
+  hundredths = (seconds * 100.0).round()
+  if hundredths / 100.0 >= seconds { hundredths / 100.0 } else { (hundredths + 1.0) / 100.0 }
+}
+
+// The least period that would do, if this one is too quick.
+fn better_period(period: F64, cell_size: Measure, depth: Measure) -> F64? {
+  least = least_wave_cells * cell_size / waves.wave_speed(depth) * (1.0 - rounding_error)
+  if period < least { rounded_up(least) } else { none }
+}
+
+pub proof fn better_period_ends_warning(period: F64, cell_size: Measure, depth: Measure) {
+  claim if better_period(period, cell_size, depth) is some(better) {
+    better_period(better, cell_size, depth) is none
+  }
+}
+
+fn splash_warning(label: Str, splash: Splash, fjord: Fjord) -> Text? {
+  depth = fjord.terrain.at(splash.spot()).depth()
+  period = try better_period(splash.period, fjord.cell_size, depth)
+  "{label}: too quick for the grid, use a period of {period.to_fixed(2)} s or more"
 }
 
 // Each warning is one line.
@@ -13,6 +48,12 @@ pub fn about(scene: Scene) -> List<Text> {
   if box_warning("title", scene.title) is some(warning) { found.push(warning) }
   for index, marker in scene.markers {
     if box_warning("markers[{index}]", marker.name) is some(warning) { found.push(warning) }
+  }
+
+  for index, splash in scene.splashes {
+    if splash_warning("splashes[{index}]", splash, scene.fjord) is some(warning) {
+      found.push(warning)
+    }
   }
 
   found

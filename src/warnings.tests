@@ -1,4 +1,6 @@
 import json
+import ./fjord { Measure }
+import ./samples { splash_at, spot, timed_scene_of }
 import ./scene { Marker }
 
 fn about_names(title: Text, names: [Text]) -> List<Text> {
@@ -27,4 +29,73 @@ test "a box is named as the scene wrote it, and not as its capital or its parts"
 
 test "an accent that's left off gets no warning, and nor does an empty name" {
   expect about_names("Hạ Long", ["C\u{35c}", "\u{309}", ""]) == []
+}
+
+fn too_quick(index: Int, period: Str) -> Text {
+  "splashes[{index}]: too quick for the grid, use a period of {period} s or more"
+}
+
+test "each splash is judged at its own cell's depth, in order, whenever it falls" {
+  // Ten cells take 5 s in the deep water and the sea, and 10 s in the shallows.
+  ice = [
+    (1, 99.0, 8.0),
+    (0, 0.0, 8.0),
+    (2, 3.0, 4.99),
+    (1, 0.0, 10.0),
+    (0, 1.0, 5.0),
+    (1, 0.0, 9.99),
+  ].map(((column, time, period)) => Splash { ..splash_at(spot(column, 0), time), period })
+  expect about(timed_scene_of([".s~"], ice, [], 10))
+    == [too_quick(0, "10.00"), too_quick(2, "5.00"), too_quick(5, "10.00")]
+}
+
+fn about_splash(cell_size: F64, depth: F64, period: Str) -> List<Text> {
+  about(Scene.parse("""
+    \{
+      "cell_size": {cell_size}, "duration": 1, "frames": 1, "arrival_height": 1, "markers": [],
+      "splashes": [\{"column": 0, "row": 0, "time": 0, "volume": 1, "period": {period}}],
+      "depths": \{".": {depth}}, "map": ["."]
+    }
+    """))
+}
+
+test "waves of exactly ten cells get no warning, and theirs is the period to use" {
+  for hundredths in 1..=2000 {
+    // In 9.81 m of water, waves travel at 9.81 m/s.
+    (cell_size, period) = (F64(981 * hundredths) / 1e5, F64(hundredths) / 100.0)
+    expect about_splash(cell_size, 9.81, "{period}") == []
+    expect about_splash(cell_size, 9.81, "{period - 1e-12}") == [too_quick(0, period.to_fixed(2))]
+  }
+}
+
+fn check_advice(cell_size: Measure, depth: Measure) {
+  cells_per_second = (9.81 * depth).sqrt() / cell_size
+  [warning] = about_splash(cell_size, depth, "0.001") else {
+    expect 0.001 * cells_per_second > 10.0 - 1e-13
+    return
+  }
+
+  advice = warning.words().get(10) else panic("the warning has no period")
+  period = advice.to_float() else panic("not a number")
+  expect period * cells_per_second > 10.0 - 1e-13
+  expect (period - 0.01) * cells_per_second < 10.0
+  if period <= 1e9 {
+    expect about_splash(cell_size, depth, advice) == []
+  } else {
+    expect about_splash(cell_size, depth, advice) fails fjord.Mistake { .. }
+  }
+}
+
+test "a warning gives the least period that would do, and using it ends the warning" (
+  cell_size: Measure,
+  depth: Measure,
+) {
+  check_advice(cell_size, depth)
+}
+
+test "so it does where the least period is within a few bits of a whole hundredth" {
+  for hundredths in 1..=200 {
+    tie = F64(981 * hundredths) / 1e5
+    for bits in 0..16 { check_advice(F64.from_bits(tie.bits() + u64(bits)), 9.81) }
+  }
 }

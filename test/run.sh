@@ -12,9 +12,18 @@ cat > channel.json <<'END'
 }
 END
 
-"$PROGRAM" channel.json > printed
+"$PROGRAM" channel.json > printed 2> warned
 grep -q '^Near: arrives at 3\.[0-9]* s' printed
 grep -q '^Lake: no arrival, highest 0 m$' printed
+
+# A warning comes first, and one that can't be written changes nothing.
+grep -q '^ripples: warning: splashes\[0\]: too quick' warned
+"$PROGRAM" channel.json > both 2>&1
+cat warned printed | cmp - both
+if [ -w /dev/full ]; then
+  "$PROGRAM" channel.json > unwarned 2> /dev/full
+  cmp unwarned printed
+fi
 
 code=0
 "$PROGRAM" missing.json 2> error || code=$?
