@@ -91,6 +91,28 @@ pub fn Grid.distances<T: Plain>(
   distances
 }
 
+// Groups the cells that are `is_member` into regions of neighbors. Each region starts with its
+// first cell in reading order, and the regions are in the order of those cells.
+pub fn Grid.regions<T: Plain>(self, is_member: pure fn(T) -> Bool) -> List<List<Spot>> {
+  var ungrouped = @map((_, value) => is_member(value))
+  var regions = List<List<Spot>>()
+  @for_each((first, _) => {
+    if not ungrouped.at(first) { return }
+    var region = List<Spot>(), waiting = Deque<Spot>()
+    waiting.push_back(first)
+    while waiting.pop_front() is some(spot) {
+      if ungrouped.get(spot) != true { continue }
+      ungrouped.set(spot, false)
+      region.push(spot)
+      for neighbor in spot.neighbors() { waiting.push_back(neighbor) }
+    }
+
+    regions.push(region)
+  })
+
+  regions
+}
+
 test "distances are counted from the nearest goal, up to the limit" {
   grid = Grid.filled_by(7, 2, spot => spot.row == 0 and spot.column is 0 | 6)
   var distances = List<Int>()

@@ -189,8 +189,55 @@ test "a later splash in the shallows gets a warning, where a deep one like it do
   })
 }
 
+// The channel, with this many cells of sea and then a cliff.
+fn closed_channel(sea_cells: Size) -> Text {
+  channel
+    .replace("~~", "{"~".repeat(sea_cells)}#")
+    .replace("#".repeat(22), "#".repeat(21 + sea_cells))
+}
+
+test "15 cells of sea before a cliff get a warning, and 16 don't" with scenarios {
+  stdout = channel_summary.replace("1.27", "1.28")
+  stderr = "ripples: warning: map: the sea at column 20, row 1 is too thin to soak waves up\n"
+  with_tool(() => {
+    expect play(closed_channel(15)) == CommandResult { stdout, stderr }
+    expect play(closed_channel(16)) == CommandResult { stdout }
+  })
+}
+
+fn channel_with_every_trouble() -> Text {
+  closed_channel(5)
+    .replace("A channel", "氷")
+    .replace("Buoy", "ж")
+    .replace(`"period": 8`, `"period": 2`)
+}
+
+test "the warnings come in order, and change no frame and nothing that's printed" with scenarios {
+  scene = Scene.parse(channel_with_every_trouble())
+  survey = simulation.survey(scene)
+  screen = Display.new(scene, survey, 320)
+  stderr = """
+    ripples: warning: title: U+6C37 is drawn as a box
+    ripples: warning: markers[0]: U+0436 is drawn as a box
+    ripples: warning: splashes[0]: too quick for the grid, use a period of 5.05 s or more
+    ripples: warning: map: the sea at column 20, row 1 is too thin to soak waves up
+
+    """
+  with_tool(() => {
+    for options in ["", filming] {
+      expect play(channel_with_every_trouble(), options)
+        == CommandResult { stdout: report.summary(scene, survey), stderr }
+    }
+
+    frames = saved_frames(2)
+    playback.for_each_frame(scene, (number, snapshot) => {
+      expect frames[number - 1] == screen.frame(snapshot).ppm()
+    })
+  })
+}
+
 test "a scene that's refused gets only its refusal" with scenarios {
-  scene = channel.replace("A channel", "氷").replace(`"column": 12`, `"column": 0`)
+  scene = channel_with_every_trouble().replace(`"column": 12`, `"column": 0`)
   with_tool(() => {
     expect play(scene)
       == CommandResult { exit_code: 2, stderr: "ripples: markers[0]: column 0, row 1 is on land\n" }

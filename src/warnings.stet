@@ -1,5 +1,6 @@
 // Finds what would mislead visitors, in a scene that can still be played.
 import ./fjord { Fjord, Measure }
+import ./grid { Spot }
 import ./lettering
 import ./scene { Scene, Splash }
 import ./waves
@@ -42,6 +43,17 @@ fn splash_warning(label: Str, splash: Splash, fjord: Fjord) -> Text? {
   "{label}: too quick for the grid, use a period of {period.to_fixed(2)} s or more"
 }
 
+// The first cell of each stretch of sea that neither lets waves off the map, nor damps them in
+// full.
+fn thin_seas(fjord: Fjord) -> List<Spot> {
+  cells_out = waves.cells_out_to_sea(fjord)
+  fjord.terrain.regions(cell => cell is :sea(_)).filter_map(stretch => {
+    reaches_edge = stretch.any(spot => spot.neighbors().any(next => not fjord.terrain.has(next)))
+    is_wide = stretch.any(spot => cells_out.at(spot) >= waves.sea_ramp_cells)
+    if reaches_edge or is_wide { none } else { stretch[0] }
+  })
+}
+
 // Each warning is one line.
 pub fn about(scene: Scene) -> List<Text> {
   var found = List<Text>()
@@ -54,6 +66,10 @@ pub fn about(scene: Scene) -> List<Text> {
     if splash_warning("splashes[{index}]", splash, scene.fjord) is some(warning) {
       found.push(warning)
     }
+  }
+
+  for spot in thin_seas(scene.fjord) {
+    found.push("map: the sea at column {spot.column}, row {spot.row} is too thin to soak waves up")
   }
 
   found

@@ -1,6 +1,6 @@
 import json
 import ./fjord { Measure }
-import ./samples { splash_at, spot, timed_scene_of }
+import ./samples { Cell, scene_of, splash_at, spot, timed_scene_of }
 import ./scene { Marker }
 
 fn about_names(title: Text, names: [Text]) -> List<Text> {
@@ -98,4 +98,110 @@ test "so it does where the least period is within a few bits of a whole hundredt
     tie = F64(981 * hundredths) / 1e5
     for bits in 0..16 { check_advice(F64.from_bits(tie.bits() + u64(bits)), 9.81) }
   }
+}
+
+fn about_map(lines: [Text]) -> List<Text> { about(scene_of(lines, [], [], 1)) }
+
+fn too_thin(column: Int, row: Int) -> Text {
+  "map: the sea at column {column}, row {row} is too thin to soak waves up"
+}
+
+// Puts a cliff all around a map.
+fn walled(lines: [Text]) -> List<Text> {
+  cliff: List<Text> = ["#".repeat(lines[0].size + 2)]
+  cliff + lines.map(line => "#{line}#") + cliff
+}
+
+test "a sea before a cliff is thin up to 15 cells, and not from 16 on" {
+  cells = each(1..=18)
+  expect about_map(walled([".{"~".repeat(cells)}"]))
+    == if cells <= 15 { [too_thin(2, 1)] } else { [] }
+}
+
+test "a sea's width is counted from the nearest other water, by sea and never across land" {
+  expect about_map(walled([".{"~".repeat(30)}s"])) == [too_thin(2, 1)]
+  expect about_map(walled([".{"~".repeat(31)}s"])) == []
+  expect about_map(walled([".~~~~~~~", "#######~", "#~~~~~~~"])) == [too_thin(2, 1)]
+  expect about_map(walled([".~~~~~~~", "#######~", "~~~~~~~~"])) == []
+}
+
+test "a sea gets no warning on any edge of the map, or if it joins no other water" {
+  at = each(0..9)
+  cells = "{".".repeat(at)}~{".".repeat(8 - at)}"
+  expect about_map([cells[..3], cells[3..6], cells[6..]])
+    == if at == 4 { [too_thin(1, 1)] } else { [] }
+  expect about_map(walled(["~#", "#."])) == []
+}
+
+test "each stretch gets one warning, at its first cell, and a corner joins none" {
+  lines: List<Text> = [
+    "~.......",
+    ".~.~.~..",
+    "...~~~..",
+    ".~~...~.",
+    "........",
+  ]
+  expect about_map(lines) == [too_thin(1, 1), too_thin(3, 1), too_thin(1, 3), too_thin(6, 3)]
+}
+
+// The cells that are at most this many steps by sea from any of `start`.
+fn reached_by_sea(start: [Spot], sea: [Spot], steps: Int) -> List<Spot> {
+  var reached = copy start
+  for _ in 0..steps {
+    next = sea.filter(
+      cell => not reached.has(cell)
+        and reached.any(
+          other => (cell.column - other.column).abs() + (cell.row - other.row).abs() == 1
+        )
+    )
+    if next.is_empty() { break }
+    reached += next
+  }
+
+  reached
+}
+
+// A slow model of the rule for thin seas.
+fn model_of_map(lines: [Text]) -> List<Text> {
+  var sea = List<Spot>(), other_water = List<Spot>()
+  for row, line in lines {
+    for column, symbol in line.bytes {
+      if symbol == '~' { sea.push(spot(column, row)) }
+      if symbol is '.' | 's' { other_water.push(spot(column, row)) }
+    }
+  }
+
+  near = reached_by_sea(other_water, sea, 15)
+  var seen = List<Spot>(), expected = List<Text>()
+  for first in sea {
+    if seen.has(first) { continue }
+    stretch = reached_by_sea([first], sea, sea.size)
+    is_inland =
+      stretch.all(cell => 0 < cell.column < lines[0].size - 1 and 0 < cell.row < lines.size - 1)
+    if is_inland and stretch.all(cell => near.has(cell)) {
+      expected.push(too_thin(first.column, first.row))
+    }
+
+    seen += stretch
+  }
+
+  expected
+}
+
+type Length = Int where 1 <= it <= 32
+
+test "the thin seas are those that a slow model finds" (
+  cells: [Cell; 20],
+  length: Length,
+  is_walled: Bool,
+) {
+  // The middle column is drawn out, so that some seas are wide. Glaciers become more sea.
+  var lines = cells.chunks(5).map(row => {
+    symbols = row.map(cell => cell.symbol).join("").replace("*", "~")
+    "{symbols[..2]}{symbols[2..3].repeat(length)}{symbols[3..]}"
+  })
+
+  lines[0] = ".{lines[0][1..]}"  // A map has to have some water.
+  if is_walled { lines = walled(lines) }
+  expect about_map(lines) == model_of_map(lines)
 }

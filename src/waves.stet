@@ -58,8 +58,18 @@ fn coupling(depth: F64, cell_size: F64, time_step: F64) -> F64 {
 
 // The open sea soaks waves up. Its damping builds up over this many cells of sea from the fjord's
 // own water, until it's `full_sea_damping` for each cell that a wave crosses.
-const sea_ramp_cells = 16
+pub const sea_ramp_cells = 16
 const full_sea_damping = 0.15
+
+// How far each cell is from the fjord's own water, never across land. It's `sea_ramp_cells` at
+// most, even in a sea that joins no other water.
+pub fn cells_out_to_sea(fjord: Fjord) -> Grid<Int> {
+  fjord.terrain.distances(
+    sea_ramp_cells,
+    is_goal: cell => cell is :water(_),
+    can_cross: cell => cell.is_water(),
+  )
+}
 
 type Coupling = F64 where 0.0 <= it <= 0.5  // Any more would be unstable.
 type Damping = F64 where 0.0 <= it <= 2.0
@@ -80,11 +90,7 @@ fn beds(fjord: Fjord, time_step: F64) -> Grid<Bed> {
     if result.has(spot) { result.at(spot).is_water == fjord.is_water(spot) }
   }
 
-  from_fjord = fjord.terrain.distances(
-    sea_ramp_cells,
-    is_goal: cell => cell is :water(_),
-    can_cross: cell => cell.is_water(),
-  )
+  from_fjord = cells_out_to_sea(fjord)
   fjord.terrain.map((spot, cell) => {
     strength = coupling(cell.depth(), fjord.cell_size, time_step)
     if cell is not :sea(_) { return Bed { is_water: cell.is_water(), coupling: strength } }
