@@ -38,7 +38,8 @@
 - A time is printed and drawn with three significant digits, or as many more as it takes to tell one
   step from the next.
 - Each marker's chart has its own scale. The water's shading is scaled to the arrival height.
-- The slash in ≠, ≮ or ≯ isn't left off as an accent, so those are drawn as boxes.
+- The slash in ≠, ≮ or ≯ isn't left off as an accent, so those are drawn as boxes. One that's
+  written as an accent of its own, U+0338, is left off.
 - Warnings come before the scene plays: the title, the markers in order, the splashes in order, and
   then the thin seas by their first cells, reading row by row.
 - A splash that's too quick is warned of even if it falls after the scene's end. Waves of exactly ten
