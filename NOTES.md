@@ -1,9 +1,9 @@
 # Notes
 
 ## Open questions about the spec
-- **What should a warning say if no allowed period would do?** With cells some 10,000 km wide or
-  more, the least period can be over a billion seconds. Here the warning still gives it, though a
-  scene that uses it is refused.
+- **May two badges overlap on the map?** On a screen no labels may overlap, but a badge also says
+  where its marker is. Here each stays over its own cell, so of two markers that are very close, the
+  later one's badge covers the other.
 
 ## Rules that must always hold
 1. Waves never cross land, and never enter a sealed lake. A sealed lake has no effect on the waves
@@ -16,11 +16,25 @@
 4. Waves slow down in shallows, bounce off cliffs and die away in the open sea. A cliff reflects,
    even behind sea.
 5. Nothing moves before the first ice falls, and no frame shows a splash before its own ice falls.
-6. A frame shows the same traces and arrivals that were measured, and none before its time.
+6. A frame shows the same traces and arrivals that were measured. It shows no trace, arrival,
+   highest height or splash's mark before its time.
 7. A warning never changes standard output, a frame or the exit code. Only a box, a splash that's
    too quick or a thin sea gets one, and a scene that's refused gets only its refusal.
 8. A title or a name is warned of exactly when it's drawn with a box.
-9. Using the period that a warning gives ends that warning.
+9. Using the period that a warning gives ends that warning. The exception is a period of over a
+   billion seconds, as with cells some 10,000 km wide: the warning still gives it, though a scene
+   that uses it is refused.
+10. The scales tell the truth, to a pixel: equal heights are drawn equal on every chart, no trace
+    leaves its chart, and the bar and the ticks measure what they say.
+11. A screen never changes an arrival, a height or a warning. Each frame has the size and the scales
+    that the `Screen:` line gives.
+12. On a screen the whole map shows, with square cells, never turned. Nothing is cut off. The title,
+    clock, map, charts, axis, bar and key never overlap, and nor do their labels. Only badges and
+    ice are drawn over the map.
+13. On a screen, capitals are at least a ninetieth of the shorter side high. Only a title over 40
+    characters, a name over 20 or a number over seven digits may shrink further.
+14. On 1920x1080 and 1080x1920, the map is at least three fifths as wide as it would be with the
+    screen to itself.
 
 ## Other rules that a user would notice
 - Sizes, depths, volumes, periods, the duration and the arrival height must be from 0.001 to a
@@ -37,7 +51,15 @@
 - The waves are linear: they never break, and a trough may be lower than the bed.
 - A time is printed and drawn with three significant digits, or as many more as it takes to tell one
   step from the next.
-- Each marker's chart has its own scale. The water's shading is scaled to the arrival height.
+- The water's shading is scaled to the arrival height.
+- A tie with a round number goes by the decimals in the scene: 20 cells of 0.1 m get a bar of 0.5 m.
+- Where the ticks' labels would crowd, only every second or third tick has one. The axis's end is
+  labelled with the duration if there's room.
+- On a screen, the charts go below the map if that leaves it just as large as beside. They grow into
+  the room that the map can't use.
+- A character that's drawn as several letters, as ß is, counts as one. A text with those is made
+  narrower to fit, and not lower.
+- Over 12 markers is refused with `--screen` even if no frames are saved.
 - The slash in ≠, ≮ or ≯ isn't left off as an accent, so those are drawn as boxes. One that's
   written as an accent of its own, U+0338, is left off.
 - Warnings come before the scene plays: the title, the markers in order, the splashes in order, and
