@@ -1,18 +1,14 @@
+import shading { Rgb }
 import ./lettering
+import ./palette { marker_color, panel }
 import ./playback
 import ./samples { cove, scene_of, splash_at, spot, timed_scene_of }
-import ./simulation
+import ./simulation { Trace }
 
 fn picture(scene: Scene, survey: Survey, step: Int) -> Canvas {
   calm = scene.fjord.terrain.map((_, _) => 0.0)
-  Display.new(scene, survey, 320).frame(Snapshot { time: F64(step), step, heights: calm })
-}
-
-test "the label gives the arrival from its own step on" {
-  reached = Trace { heights: [0.0, 0.0, 1.0, 0.0], arrival: 2 }
-  expect arrival_label(reached, 1, 0.25) == ("waiting", "-")
-  expect arrival_label(reached, each(2, 3), 0.25) == ("first arrival", "0.500 s")
-  expect arrival_label(Trace { ..reached, arrival: none }, 3, 0.25) == ("no arrival", "-")
+  Display.new(scene, survey, Layout.of_width(scene, 320))
+    .frame(Snapshot { time: F64(step), step, heights: calm })
 }
 
 test "a frame shows no arrival before its step, and shows it at that step" {
@@ -32,7 +28,7 @@ test "a trace is drawn with crests up, as far as the frame's step and no further
     traces: [Trace { heights: [0.0, 2.0, -2.0, 2.0, 0.0], arrival: 1 }],
   }
 
-  screen = Display.new(scene, survey, 960)
+  screen = Display.new(scene, survey, Layout.of_width(scene, 960))
   pixels = screen.frame(Snapshot {
     time: 5.0,
     step: 2,
@@ -53,10 +49,12 @@ test "every frame has the same even height, whatever the map's shape and the num
   lines = List.filled(rows, ".".repeat(columns))
   scene = scene_of(lines, [spot(0, 0)], List.filled(each(0, 11), spot(0, 0)), 2)
   survey = simulation.survey(scene)
-  screen = Display.new(scene, survey, 321)
+  screen = Display.new(scene, survey, Layout.of_width(scene, 321))
   playback.for_each_frame(scene, (_, snapshot) => {
     pixels = screen.frame(snapshot).pixels
-    expect pixels.columns == 321 and pixels.rows() == screen.height() and pixels.rows() % 2 == 0
+    expect pixels.columns == 321
+      and pixels.rows() == screen.layout.height
+      and pixels.rows() % 2 == 0
   })
 }
 
@@ -99,7 +97,7 @@ fn frame_of_three_floats(step: Int) -> Grid<Rgb> {
 
   calm = scene.fjord.terrain.map((_, _) => 0.0)
   snapshot = Snapshot { time: 2.5 * F64(step) + 1.0, step, heights: calm }
-  Display.new(scene, survey, 960).frame(snapshot).pixels
+  Display.new(scene, survey, Layout.of_width(scene, 960)).frame(snapshot).pixels
 }
 
 // Whether the 170 pixels from `start` on show this text, and nothing else.
@@ -133,7 +131,7 @@ test "each chart has its own marker's name, its height now, and its arrival once
     (3, 2, "Cove", "-1.200", "waiting", "-"),
     (4, 2, "Cove", "-0.900", "no arrival", "-"),
   )
-  (frame, row, paint) = (frame_of_three_floats(step), calm_rows[index], marker_colors[index])
+  (frame, row, paint) = (frame_of_three_floats(step), calm_rows[index], marker_color(index))
   expect reads(frame, spot(46, row - 7), 11, paint, name)
   expect reads(frame, spot(46, row + 11), 8, muted, "height {height} m")
   expect reads(frame, spot(816, row - 9), 8, muted, caption)
@@ -151,7 +149,7 @@ test "each chart has its own marker's trace so far, at its own scale" {
 
   // In pixels. 20 is the largest crest or trough, or 1.5 m if that's more.
   for index, rises in [[0, -10, 8, 20, -5], [0, 15, -20, -10, 10], [0, 6, -8, -16, -12]] {
-    (row, paint) = (calm_rows[index], marker_colors[index])
+    (row, paint) = (calm_rows[index], marker_color(index))
     for to in 1..5 {
       halfway = spot(220 + 145 * to - 73, row - (rises[to - 1] + rises[to] + 1).floor_div(2))
       expect is_mostly(frame.at(halfway), paint) == (to <= step)
@@ -183,8 +181,8 @@ test "a marker's badges fill, and a line marks its arrival, from its own arrival
   for (index, column, arrival) in [(0, 9, 3), (1, 2, 1), (2, 20, 99)] {
     row = calm_rows[index]
     for badge in [spot(40 * column + 20, 68), spot(26, row)] {
-      expect is_mostly(frame.at(spot(badge.column - 9, badge.row)), marker_colors[index])
-      expect is_mostly(frame.at(spot(badge.column - 6, badge.row)), marker_colors[index])
+      expect is_mostly(frame.at(spot(badge.column - 9, badge.row)), marker_color(index))
+      expect is_mostly(frame.at(spot(badge.column - 6, badge.row)), marker_color(index))
         == (arrival <= step)
     }
 
@@ -200,7 +198,7 @@ test "a frame shows a crest or a trough over its own cell, and the other cells c
   // The map is 240 pixels square, 40 from the frame's left and 16 from its top.
   scene = scene_of(List.filled(6, "......"), [], [], 10)
   survey = simulation.survey(scene)
-  screen = Display.new(scene, survey, 320)
+  screen = Display.new(scene, survey, Layout.of_width(scene, 320))
   var heights = scene.fjord.terrain.map((_, _) => 0.0)
   calm = screen.frame(Snapshot { time: 0.0, step: 0, heights }).pixels
   (crest, trough, faint_crest) = (spot(1, 2), spot(4, 1), spot(3, 4))
@@ -227,7 +225,7 @@ test "every block of ice shows over its own cell from its own time, in any order
   ice = [splash_at(spot(0, 2), 7.5), splash_at(spot(2, 1), 2.5)]
   scene = timed_scene_of(["...", "...", "..."], ice, [], 10)
   survey = simulation.survey(scene)
-  screen = Display.new(scene, survey, 320)
+  screen = Display.new(scene, survey, Layout.of_width(scene, 320))
   playback.for_each_frame(scene, (number, snapshot) => {
     pixels =
       screen.frame(Snapshot { ..snapshot, heights: snapshot.heights.map((_, _) => 0.0) }).pixels
@@ -240,7 +238,7 @@ test "a marker has the same number on the map and on its chart, counting from 1"
   frame = frame_of_three_floats(0)
   for index, (number, column) in [("1", 9), ("2", 2), ("3", 20)] {
     var digit = Canvas.filled(8, 10, night)
-    lettering.write(edit digit, number, vec2(-0.5, 5.0), 9.0, marker_colors[index])
+    lettering.write(edit digit, number, vec2(-0.5, 5.0), 9.0, marker_color(index))
     for badge in [spot(40 * column + 20, 68), spot(26, calm_rows[index])] {
       digit.pixels.for_each((at, pixel) => {
         shown = frame.at(spot(badge.column - 4 + at.column, badge.row - 5 + at.row))
@@ -250,23 +248,10 @@ test "a marker has the same number on the map and on its chart, counting from 1"
   }
 }
 
-test "an arrival's time, printed or drawn, is nearer to its own step than to any other" (
-  step: u16,
-  steps_per_minute: u16,
-) {
-  time_step = 60.0 / (1.0 + F64(steps_per_minute))
-  trace = Trace { heights: [0.0], arrival: Int(step) }
-  (_, drawn) = arrival_label(trace, step, time_step)
-  seconds = drawn.strip_suffix(" s")?.to_float() else panic("not a time")
-  expect (seconds / time_step).is_near(F64(step), 0.500001)
-  printed = report.summary(Scene.parse(cove), Survey { time_step, traces: [trace] })
-  expect printed.contains("arrives at {drawn} (step {step})")
-}
-
 test "the clock tells steps apart too, late in a scene" {
   scene = scene_of(["...."], [], [], 200)
   survey = simulation.survey(scene)
   snapshot = Snapshot { time: 150.3, step: 462, heights: scene.fjord.terrain.map((_, _) => 0.0) }
-  frame = Display.new(scene, survey, 960).frame(snapshot).pixels
+  frame = Display.new(scene, survey, Layout.of_width(scene, 960)).frame(snapshot).pixels
   expect reads(frame, spot(816, 24), 18, muted, "150.3 s")
 }

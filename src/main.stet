@@ -1,9 +1,10 @@
 import cli
 import io
 import system
-import ./display { Display, Width }
+import ./display { Display }
 import ./fjord { Mistake }
 import ./frame_files
+import ./layout { Layout, Width }
 import ./playback
 import ./report
 import ./scene { Scene }
@@ -28,11 +29,11 @@ fn complain(exit_code: u8, message: Str) -> u8 {
   io.report(exit_code, "ripples: {system.unquoted_line(message)}")
 }
 
-fn save_frames(scene: Scene, survey: Survey, width: Width, folder: Path) {
-  screen = Display.new(scene, survey, width)
+fn save_frames(scene: Scene, survey: Survey, layout: Layout, folder: Path) {
+  display = Display.new(scene, survey, layout)
   frame_files.prepare(folder)
   playback.for_each_frame(scene, (number, snapshot) => {
-    frame_files.save(folder, number, scene.frames, screen.frame(snapshot).ppm())
+    frame_files.save(folder, number, scene.frames, display.frame(snapshot).ppm())
   })
 }
 
@@ -49,7 +50,7 @@ fn main() -> u8 {
 
   survey = simulation.survey(scene)
   if options.out is some(folder) {
-    save_frames(scene, survey, options.width, folder.path()) catch e {
+    save_frames(scene, survey, Layout.of_width(scene, options.width), folder.path()) catch e {
       return complain(exit_lost_output, "{e}")
     }
   }

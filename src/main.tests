@@ -90,7 +90,7 @@ test "each file holds the frame of its own number, drawn from the survey that's 
     with scenarios {
   scene = Scene.parse(cove)
   survey = simulation.survey(scene)
-  screen = Display.new(scene, survey, 320)
+  screen = Display.new(scene, survey, Layout.of_width(scene, 320))
   with_tool(() => {
     expect run_command("cove.json --out film --width 320").stdout == report.summary(scene, survey)
     frames = saved_frames(3)
@@ -215,7 +215,7 @@ fn channel_with_every_trouble() -> Text {
 test "the warnings come in order, and change no frame and nothing that's printed" with scenarios {
   scene = Scene.parse(channel_with_every_trouble())
   survey = simulation.survey(scene)
-  screen = Display.new(scene, survey, 320)
+  screen = Display.new(scene, survey, Layout.of_width(scene, 320))
   stderr = """
     ripples: warning: title: U+6C37 is drawn as a box
     ripples: warning: markers[0]: U+0436 is drawn as a box

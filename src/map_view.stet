@@ -124,14 +124,24 @@ data Backdrop {
   water: [Sample; 4],  // whose weights add up to 1, unless the wetness is 0
 }
 
-pub type MapView { pub readonly pixels_per_cell: F32, backdrops: Grid<Backdrop> }
+// In pixels.
+pub data MapSize { pixels_per_cell: F32, width: Size, height: Size }
 
 // The map is made as large as fits, with square cells.
-pub fn MapView.new(fjord: Fjord, max_width: Size, max_height: Size) -> MapView {
+pub fn MapSize.within(fjord: Fjord, max_width: Size, max_height: Size) -> MapSize {
   (columns, rows) = (F32(fjord.terrain.columns), F32(fjord.terrain.rows()))
   pixels_per_cell = min(F32(max_width) / columns, F32(max_height) / rows)
-  width = (columns * pixels_per_cell).round().to_int_clamped(1, max_width)
-  height = (rows * pixels_per_cell).round().to_int_clamped(1, max_height)
+  MapSize {
+    pixels_per_cell,
+    width: (columns * pixels_per_cell).round().to_int_clamped(1, max_width),
+    height: (rows * pixels_per_cell).round().to_int_clamped(1, max_height),
+  }
+}
+
+pub type MapView { backdrops: Grid<Backdrop> }
+
+pub fn MapView.new(fjord: Fjord, size: MapSize) -> MapView {
+  MapSize { pixels_per_cell, width, height } = size
   relief = Relief.new(fjord)
   deepest = waves.deepest_water(fjord)
   backdrops = Grid.filled_by(width, height, pixel => {
@@ -152,11 +162,8 @@ pub fn MapView.new(fjord: Fjord, max_width: Size, max_height: Size) -> MapView {
     }
   })
 
-  MapView { pixels_per_cell, backdrops }
+  MapView { backdrops }
 }
-
-pub fn MapView.width(self) -> Size { @backdrops.columns }
-pub fn MapView.height(self) -> Size { @backdrops.rows() }
 
 // The water is level where it meets a shore.
 fn rise(fjord: Fjord, heights: Grid<F64>, from: Spot, to: Spot) -> F64 {

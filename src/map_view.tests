@@ -1,17 +1,21 @@
 import ./samples { fjord_of, spot }
 
+fn view_of(fjord: Fjord, max_width: Size, max_height: Size) -> MapView {
+  MapView.new(fjord, MapSize.within(fjord, max_width, max_height))
+}
+
 test "a map keeps its shape, and fills the width or the height" {
-  wide = MapView.new(fjord_of(["....", "...."]), 40, 30)
-  tall = MapView.new(fjord_of(["..", "..", ".."]), 40, 30)
-  thread = MapView.new(fjord_of([".".repeat(200)]), 40, 30)
-  expect [wide, tall, thread].map(view => (view.width(), view.height()))
+  wide = view_of(fjord_of(["....", "...."]), 40, 30)
+  tall = view_of(fjord_of(["..", "..", ".."]), 40, 30)
+  thread = view_of(fjord_of([".".repeat(200)]), 40, 30)
+  expect [wide, tall, thread].map(view => (view.backdrops.columns, view.backdrops.rows()))
     == [(40, 20), (20, 30), (40, 1)]
 }
 
 test "crests are lighter than calm water, troughs are darker, and so is deep water" {
   fjord = fjord_of([".#.#.#s"])
   heights = fjord.terrain.map((at, _) => [1.0, 0.0, 0.0, 0.0, -1.0, 0.0, 0.0][at.column])
-  pixels = MapView.new(fjord, 70, 10).shade(fjord, heights, 0.5)
+  pixels = view_of(fjord, 70, 10).shade(fjord, heights, 0.5)
   [high, calm, low, shallow] =
     [5, 25, 45, 65].map(column => pixels.at(spot(column, 5)).g) else panic("four pixels")
   expect high > calm + 0.1 and calm > low + 0.03 and shallow > calm + 0.05
@@ -19,7 +23,7 @@ test "crests are lighter than calm water, troughs are darker, and so is deep wat
 
 test "no wave is drawn in a lake that touches the fjord at its corners" {
   fjord = fjord_of([".#.", "#.#", ".#."])
-  view = MapView.new(fjord, 60, 60)
+  view = view_of(fjord, 60, 60)
   calm = view.shade(fjord, fjord.terrain.map((_, _) => 0.0), 0.1)
   heights =
     fjord.terrain.map((at, cell) => if cell.is_water() and at != spot(1, 1) { 50.0 } else { 0.0 })
@@ -31,7 +35,7 @@ test "no wave is drawn in a lake that touches the fjord at its corners" {
 
 test "no wave is drawn on a spit of land, or behind it" {
   fjord = fjord_of([".{each("#", "*")}."])
-  view = MapView.new(fjord, 60, 20)
+  view = view_of(fjord, 60, 20)
   calm = view.shade(fjord, fjord.terrain.map((_, _) => 0.0), 0.1)
   heights = fjord.terrain.map((at, _) => if at.column == 0 { 50.0 } else { 0.0 })
   view.shade(fjord, heights, 0.1).for_each((pixel, paint) => {

@@ -3,6 +3,24 @@ import shading { Rgb, Vec2, vec2 }
 import ./canvas { Canvas }
 import ./lettering
 
+// A rectangle, from its top left corner to its bottom right.
+pub data Area { low: Vec2, high: Vec2 }
+
+pub fn Area.size(self) -> Vec2 { @high - @low }
+pub fn Area.center(self) -> Vec2 { (@low + @high) / 2.0 }
+
+// A line of text. It starts at its left end, halfway up its capitals, which are `size` high.
+pub data Label { text: Text, start: Vec2, size: F32, width: F32, paint: Rgb }
+
+// A text that's wider than `room` is made smaller.
+pub fn Label.new(text: Str, start: Vec2, size: F32, room: F32, paint: Rgb) -> Label {
+  width = min(lettering.width_of(text, size), room)
+  Label { text, start, size: lettering.size_to_fit(text, size, room), width, paint }
+}
+
+// Moves it so that its middle is where its start was.
+pub fn Label.centered(self) -> Label { Label { ..self, start: @start - vec2(@width / 2.0, 0.0) } }
+
 pub data Pen {
   canvas: Canvas,
   unit: F32,  // in pixels
@@ -20,18 +38,6 @@ pub fn Pen.disc(edit self, center: Vec2, radius: F32, paint: Rgb) {
   @canvas.disc(center * @unit, radius * @unit, paint)
 }
 
-// A text that's wider than `room` is made smaller.
-pub fn Pen.write(edit self, text: Str, start: Vec2, size: F32, room: F32, paint: Rgb) {
-  lettering.write(
-    edit @canvas,
-    text,
-    start * @unit,
-    lettering.size_to_fit(text, size, room) * @unit,
-    paint,
-  )
-}
-
-pub fn Pen.write_centered(edit self, text: Str, center: Vec2, size: F32, room: F32, paint: Rgb) {
-  width = min(lettering.width_of(text, size), room)
-  @write(text, center - vec2(width / 2.0, 0.0), size, room, paint)
+pub fn Pen.write(edit self, label: Label) {
+  lettering.write(edit @canvas, label.text, label.start * @unit, label.size * @unit, label.paint)
 }

@@ -10,16 +10,16 @@ test "with a unit of two pixels, all that's drawn is twice as large and twice as
   expected.line(vec2(16.0, 4.0), vec2(28.0, 12.0), 3.0, white)
   pen.disc(vec2(22.0, 4.0), 3.0, white)
   expected.disc(vec2(44.0, 8.0), 6.0, white)
-  pen.write("7 s", vec2(2.0, 14.0), 6.0, room: 20.0, paint: white)
+  pen.write(Label("7 s", vec2(2.0, 14.0), 6.0, room: 20.0, paint: white))
   lettering.write(edit expected, "7 s", vec2(4.0, 28.0), 12.0, white)
-  pen.write_centered("2", vec2(33.0, 14.0), 6.0, room: 20.0, paint: white)
+  pen.write(Label("2", vec2(33.0, 14.0), 6.0, room: 20.0, paint: white).centered())
   lettering.write(edit expected, "2", vec2(60.0, 28.0), 12.0, white)
   expect pen.canvas.ppm() == expected.ppm()
 }
 
 test "a long text shrinks to its room, so that a name can't run into a trace" {
   var long = blank_pen(2.0), small = blank_pen(2.0)
-  long.write("Sandvika", vec2(2.0, 10.0), 6.0, room: 24.0, paint: white)
-  small.write("Sandvika", vec2(2.0, 10.0), 3.0, room: 99.0, paint: white)
+  long.write(Label("Sandvika", vec2(2.0, 10.0), 6.0, room: 24.0, paint: white))
+  small.write(Label("Sandvika", vec2(2.0, 10.0), 3.0, room: 99.0, paint: white))
   expect long.canvas.ppm() == small.canvas.ppm()
 }

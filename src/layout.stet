@@ -1,0 +1,63 @@
+// Shares a frame out between its header, its map and its charts.
+import shading { Vec2, vec2 }
+import ./canvas
+import ./grid { Spot }
+import ./map_view { MapSize }
+import ./pen { Area }
+import ./scene { Scene }
+
+// From the least that can be read up to an 8K screen, which takes some gigabytes of memory.
+pub type Width = Int where 320 <= it <= 7680
+
+// Lengths here are in units, which are the pixels of a frame that's `units_across` wide.
+const units_across: F32 = 960.0
+pub const margin: F32 = 16.0
+pub const header_height: F32 = 48.0
+const chart_height: F32 = 48.0
+
+pub data Layout {
+  width: Size,       // in pixels
+  height: Size,      // in pixels
+  unit: F32,         // in pixels
+  map_corner: Spot,  // the pixel at the map's top left
+  map: MapSize,
+  first_chart: Area,  // The others follow on below it.
+}
+
+// The height follows from the scene. It's even, as most video formats need.
+pub fn Layout.of_width(scene: Scene, width: Width) -> Layout {
+  unit = F32(width) / units_across
+  map = MapSize.within(scene.fjord, width, width * 3 / 4)
+  map_corner = Spot {
+    column: (width - map.width) / 2,
+    row: (header_height * unit).to_int_clamped(),
+  }
+
+  top = F32(map_corner.row + map.height) / unit + margin / 2.0
+  bottom = top + F32(scene.markers.size) * chart_height + margin / 2.0
+  Layout {
+    width,
+    height: (bottom * unit).to_int_clamped().round_up(2),
+    unit,
+    map_corner,
+    map,
+    first_chart: Area {
+      low: vec2(margin, top),
+      high: vec2(units_across - margin, top + chart_height),
+    },
+  }
+}
+
+// Where the frame's right margin begins.
+pub fn Layout.right(self) -> F32 { F32(@width) / @unit - margin }
+
+// The middle of a cell.
+pub fn Layout.place_of(self, cell: Spot) -> Vec2 {
+  corner = vec2(F32(@map_corner.column), F32(@map_corner.row))
+  (corner + canvas.center_of(cell) * @map.pixels_per_cell) / @unit
+}
+
+pub fn Layout.chart(self, index: Int) -> Area {
+  drop = vec2(0.0, F32(index) * @first_chart.size().y)
+  Area { low: @first_chart.low + drop, high: @first_chart.high + drop }
+}
