@@ -1,17 +1,56 @@
 // One marker's chart: its badge, its name, its trace and its readings.
 import shading { Vec2, vec2 }
+import ./layout { number_room, small_text }
 import ./palette { bright, faint, marker_color, muted, night, panel }
 import ./pen { Area, Label, Pen }
 import ./report
+import ./scales { Scales }
 import ./scene { Scene }
 import ./simulation { Survey, Trace }
 
 const name_indent: F32 = 30.0
 const name_room: F32 = 166.0
-const side_width: F32 = 128.0
-const plot_reach: F32 = 20.0  // from the calm level to the top or the bottom
+const reading_room = 8.0 * small_text + number_room
+const arrival_caption_room = 14.0 * small_text
+const arrival_room = arrival_caption_room + number_room
 
-pub data Chart { scene: read Scene, survey: read Survey, index: Int, area: Area }
+// The panel is this much larger than the plot on every side, to hold the dot at the trace's end.
+const panel_padding: F32 = 4.0
+
+pub data Chart {
+  scene: read Scene,
+  survey: read Survey,
+  scales: read Scales,
+  index: Int,
+  area: Area,
+}
+
+// Where a chart's parts go. Each text starts at its place.
+data Places {
+  badge: Vec2,
+  name: Vec2,
+  height: Vec2,
+  highest: Vec2,
+  arrival: Vec2,
+  plot: Area,  // the scene's duration across, and the height scale up and down
+}
+
+fn Chart.places(self) -> Places {
+  Area { low, high } = @area
+  (name_left, right_side, middle) = (low.x + name_indent, high.x - arrival_room, @area.center().y)
+  gutter = @scale_label("+", low).width + 12.0
+  Places {
+    badge: vec2(low.x + 10.0, middle),
+    name: vec2(name_left, middle - 6.0),
+    height: vec2(name_left, middle + 9.0),
+    highest: vec2(right_side, middle + 9.0),
+    arrival: vec2(right_side, middle - 6.0),
+    plot: Area {
+      low: vec2(name_left + name_room + gutter, low.y + 1.0),
+      high: vec2(right_side - 8.0, high.y - 1.0),
+    }.widened(-panel_padding),
+  }
+}
 
 // A marker's number in a ring, which fills once the waves have arrived.
 pub fn draw_badge(edit pen: Pen, index: Int, center: Vec2, has_arrived: Bool) {
@@ -23,66 +62,75 @@ pub fn draw_badge(edit pen: Pen, index: Int, center: Vec2, has_arrived: Bool) {
   pen.write(Label("{index + 1}", center, 9.0, room: 14.0, paint: ink).centered())
 }
 
-// It spans the scene's time, and the chart's heights.
-fn Chart.plot(self) -> Area {
-  middle = @area.center().y
-  Area {
-    low: vec2(@area.low.x + 204.0, middle - plot_reach),
-    high: vec2(@area.high.x - side_width - 16.0, middle + plot_reach),
-  }
-}
-
-// Where a height at a step is. `full_height` reaches the top.
-fn Chart.point(self, full_height: F64, step: Int, height: F64) -> Vec2 {
-  plot = @plot()
+// Where a height at a step is.
+fn Chart.point(self, plot: Area, step: Int, height: F64) -> Vec2 {
   progress = F32(F64(step) * @survey.time_step / @scene.duration)
   vec2(
     plot.low.x + progress * plot.size().x,
-    plot.center().y - F32(height / full_height) * plot.size().y / 2.0,
+    plot.center().y - F32(height / @scales.height) * plot.size().y / 2.0,
   )
 }
 
-// All but the labels: the trace up to this step, and the arrival if that has come.
+// All but the labels: the scale's marks, the trace up to this step, and the arrival if that has
+// come.
 pub fn Chart.draw(self, edit pen: Pen, step: Int) {
-  (trace, plot, paint) = (@survey.traces[@index], @plot(), marker_color(@index))
+  Places { badge, plot, .. } = @places()
+  (trace, paint) = (@survey.traces[@index], marker_color(@index))
   arrival = trace.arrival_by(step)
-  draw_badge(edit pen, @index, vec2(@area.low.x + 10.0, plot.center().y), arrival is not none)
+  draw_badge(edit pen, @index, badge, arrival is not none)
+  backing = plot.widened(panel_padding)
+  pen.rectangle(backing.low, backing.high, panel)
+  for height in [@scales.height, 0.0, -@scales.height] {
+    level = @point(plot, 0, height).y
+    pen.line(vec2(backing.low.x - 3.0, level), vec2(backing.low.x, level), 1.0, muted)
+  }
 
-  // Each chart has its own scale, which is the same in every frame.
-  var full_height = 1.5 * @scene.arrival_height
-  for height in trace.heights { full_height = max(full_height, height.abs()) }
-  pen.rectangle(plot.low - vec2(0.0, 2.0), plot.high + vec2(0.0, 2.0), panel)
-  level = @point(full_height, 0, @scene.arrival_height)
-  for dash in 0..70 {
-    left = plot.low.x + F32(dash) * plot.size().x / 70.0
-    pen.line(vec2(left, level.y), vec2(left + 3.0, level.y), 1.0, faint)
+  arrival_level = @point(plot, 0, @scene.arrival_height).y
+  for dash in 0..(plot.size().x / 8.0).to_int_clamped() {
+    left = plot.low.x + 8.0 * F32(dash)
+    pen.line(vec2(left, arrival_level), vec2(left + 3.0, arrival_level), 1.0, faint)
   }
 
   if arrival is some(arrival_step) {
-    left = @point(full_height, arrival_step, 0.0).x
+    left = @point(plot, arrival_step, 0.0).x
     pen.line(vec2(left, plot.low.y), vec2(left, plot.high.y), 1.0, bright)
   }
 
-  var tip = @point(full_height, 0, trace.heights[0])
+  var tip = @point(plot, 0, trace.heights[0])
   for next in 1..=step {
-    point = @point(full_height, next, trace.heights[next])
+    point = @point(plot, next, trace.heights[next])
     pen.line(replace(edit tip, point), point, 1.4, paint)
   }
 
   pen.disc(tip, 3.0, paint)
 }
 
+fn Chart.scale_label(self, sign: Str, end: Vec2) -> Label {
+  text = "{sign}{report.exact_meters(@scales.height)}"
+  Label(text, end, small_text, room: number_room, paint: muted).ending()
+}
+
+// The value is a label of its own, so that a very long number doesn't shrink its caption.
+fn reading(start: Vec2, caption: Str, value: Str) -> List<Label> {
+  first = Label("{caption} ", start, small_text, room: number_room, paint: muted)
+  room = reading_room - first.width
+  [first, Label(value, start + vec2(first.width, 0.0), small_text, room, paint: muted)]
+}
+
 pub fn Chart.labels(self, step: Int) -> List<Label> {
-  (trace, middle, paint) = (@survey.traces[@index], @area.center().y, marker_color(@index))
-  (left, side) = (@area.low.x + name_indent, @area.high.x - side_width)
-  height = "height {report.signed_meters(trace.heights[step])}"
+  Places { name, height, highest, arrival, plot, .. } = @places()
+  (trace, paint) = (@survey.traces[@index], marker_color(@index))
   (caption, time) = arrival_label(trace, step, @survey.time_step)
-  [
-    Label(@scene.markers[@index].name, vec2(left, middle - 7.0), 11.0, room: name_room, paint),
-    Label(height, vec2(left, middle + 11.0), 8.0, room: name_room, paint: muted),
-    Label(caption, vec2(side, middle - 9.0), 8.0, room: side_width, paint: muted),
-    Label(time, vec2(side, middle + 8.0), 13.0, room: side_width, paint),
+  scale_right = plot.low.x - panel_padding - 5.0
+  var labels: List<Label> = [
+    Label(@scene.markers[@index].name, name, 11.0, room: name_room, paint),
+    Label(caption, arrival, small_text, room: arrival_caption_room, paint: muted),
+    Label(time, arrival + vec2(arrival_caption_room, 0.0), 11.0, room: number_room, paint),
+    @scale_label("+", vec2(scale_right, plot.low.y + 2.0)),
+    @scale_label("-", vec2(scale_right, plot.high.y - 2.0)),
   ]
+  labels += reading(height, "height", report.signed_meters(trace.heights[step]))
+  labels + reading(highest, "highest", report.meters(trace.highest_by(step)))
 }
 
 // A caption and a time.

@@ -9,19 +9,27 @@ import ./palette { bright, muted, night }
 import ./pen { Label, Pen }
 import ./playback { Snapshot }
 import ./report
+import ./scales { Scales }
 import ./scene { Scene }
 import ./simulation { Survey }
 
 const clock_room: F32 = 128.0
 
-pub type Display { scene: read Scene, survey: read Survey, layout: Layout, map: MapView }
+pub type Display {
+  scene: read Scene,
+  survey: read Survey,
+  scales: Scales,
+  layout: Layout,
+  map: MapView,
+}
 
 pub fn Display.new(scene: read Scene, survey: read Survey, layout: Layout) -> Display {
-  Display { scene, survey, layout, map: MapView.new(scene.fjord, layout.map) }
+  scales = Scales.new(scene, survey)
+  Display { scene, survey, scales, layout, map: MapView.new(scene.fjord, layout.map) }
 }
 
 fn Display.chart(self, index: Int) -> Chart {
-  Chart { scene: @scene, survey: @survey, index, area: @layout.chart(index) }
+  Chart { scene: @scene, survey: @survey, scales: @scales, index, area: @layout.chart(index) }
 }
 
 // All that's written, apart from the numbers in the badges.

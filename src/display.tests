@@ -35,10 +35,10 @@ test "a trace is drawn with crests up, as far as the frame's step and no further
     heights: scene.fjord.terrain.map((_, _) => 0.0),
   }).pixels
 
-  // The map ends at 48 + 240, so the chart's calm level is at 320. A step is 145 pixels wide.
-  expect pixels.at(spot(366, 300)).r > 0.7
-  expect pixels.at(spot(510, 339)).r > 0.7
-  expect pixels.at(spot(655, 300)) == panel
+  // The map ends at 48 + 240, so the chart's calm level is at 320. A step is 120 pixels wide.
+  expect pixels.at(spot(381, 301)).r > 0.7
+  expect pixels.at(spot(500, 338)).r > 0.7
+  expect pixels.at(spot(620, 301)) == panel
 
   // The marker's badge is over the middle of its cell.
   expect pixels.at(spot(360 - 7, 48 + 120)).r > 0.9
@@ -65,8 +65,8 @@ test "a block of ice shows from the time that it falls" {
   expect picture(scene, survey, 1).pixels.at(spot(120, 56)).r > 0.8
 }
 
-// The next tests read frames of this scene. Each cell is 40 pixels wide, each step is 145, and the
-// charts' calm levels are at `calm_rows`.
+// The next tests read frames of this scene. Each cell is 40 pixels wide, each step is 120, from
+// column 260 on, and the charts' calm levels are at `calm_rows`.
 const three_floats = """
   \{
     "title": "Three floats", "cell_size": 10, "duration": 10, "frames": 1, "arrival_height": 1,
@@ -100,10 +100,17 @@ fn frame_of_three_floats(step: Int) -> Grid<Rgb> {
   Display.new(scene, survey, Layout.of_width(scene, 960)).frame(snapshot).pixels
 }
 
-// Whether the 170 pixels from `start` on show this text, and nothing else.
-fn reads(frame: Grid<Rgb>, start: Spot, size: Int, paint: Rgb, text: Str) -> Bool {
+// Whether the pixels from `start` on show this text, and nothing else.
+fn reads(
+  frame: Grid<Rgb>,
+  start: Spot,
+  size: Int,
+  paint: Rgb,
+  text: Str,
+  width: Int = 170,
+) -> Bool {
   reach = size / 2 + 2
-  var label = Canvas.filled(min(170, frame.columns - start.column), 2 * reach, night)
+  var label = Canvas.filled(min(width, frame.columns - start.column), 2 * reach, night)
   lettering.write(edit label, text, vec2(0.0, F32(reach)), F32(size), paint)
   var is_same = true
   label.pixels.for_each((at, pixel) => {
@@ -132,10 +139,34 @@ test "each chart has its own marker's name, its height now, and its arrival once
     (4, 2, "Cove", "-0.900", "no arrival", "-"),
   )
   (frame, row, paint) = (frame_of_three_floats(step), calm_rows[index], marker_color(index))
-  expect reads(frame, spot(46, row - 7), 11, paint, name)
-  expect reads(frame, spot(46, row + 11), 8, muted, "height {height} m")
-  expect reads(frame, spot(816, row - 9), 8, muted, caption)
-  expect reads(frame, spot(816, row + 8), 13, paint, time)
+  expect reads(frame, spot(46, row - 6), 11, paint, name)
+  expect reads(frame, spot(46, row + 9), 8, muted, "height {height} m")
+  expect reads(frame, spot(752, row - 6), 8, muted, caption, width: 112)
+  expect reads(frame, spot(864, row - 6), 11, paint, time)
+}
+
+test "each chart gives its marker's highest so far, which is never a trough or a later crest" {
+  step = each(0..5)
+  frame = frame_of_three_floats(step)
+  for index, highest in [
+    ["0", "0", "0.800", "2.00", "2.00"],
+    ["0", "3.00", "3.00", "3.00", "3.00"],
+    ["0", "0.450", "0.450", "0.450", "0.450"],
+  ] {
+    expect reads(frame, spot(752, calm_rows[index] + 9), 8, muted, "highest {highest[step]} m")
+  }
+}
+
+test "every chart has the same labelled scale in every frame, with a mark at each end" {
+  frame = frame_of_three_floats(each(0, 4))
+  for row in calm_rows {
+    expect reads(frame, spot(219, row - 17), 8, muted, "+5 m", width: 33)
+    expect reads(frame, spot(219, row + 17), 8, muted, "-5 m", width: 33)
+    expect List
+        .filled_by(46, at => at - 23)
+        .filter(down => frame.at(spot(253, row + down)) != night)
+      == [-20, -19, -1, 0, 18, 19]
+  }
 }
 
 // Whether a pixel of a chart is nearer to this color than to the chart's background.
@@ -143,35 +174,37 @@ fn is_mostly(pixel: Rgb, paint: Rgb) -> Bool {
   pixel.r > (panel.r + paint.r) / 2.0 and pixel.g > (panel.g + paint.g) / 2.0
 }
 
-test "each chart has its own marker's trace so far, at its own scale" {
+test "each chart has its own marker's trace so far, at the scale that they share" {
   step = each(0..5)
   frame = frame_of_three_floats(step)
 
-  // In pixels. 20 is the largest crest or trough, or 1.5 m if that's more.
-  for index, rises in [[0, -10, 8, 20, -5], [0, 15, -20, -10, 10], [0, 6, -8, -16, -12]] {
+  // In tenths of a pixel. 5 m is 19 pixels.
+  for index, rises in [[0, -38, 30, 76, -19], [0, 114, -152, -76, 76], [0, 17, -23, -46, -34]] {
     (row, paint) = (calm_rows[index], marker_color(index))
     for to in 1..5 {
-      halfway = spot(220 + 145 * to - 73, row - (rises[to - 1] + rises[to] + 1).floor_div(2))
+      halfway = spot(260 + 120 * to - 60, row - (rises[to - 1] + rises[to]).ceil_div(20))
       expect is_mostly(frame.at(halfway), paint) == (to <= step)
     }
 
     // The trace ends in a dot.
     for side in [-2, 1] {
-      expect is_mostly(frame.at(spot(221 + 145 * step, row - rises[step] + side)), paint)
+      expect is_mostly(
+        frame.at(spot(261 + 120 * step, row - (rises[step] + 5).floor_div(10) + side)),
+        paint,
+      )
     }
   }
 }
 
 test "each chart has a dashed line at the arrival height" {
   frame = frame_of_three_floats(0)
-  for index, rise in [10, 5, 13] {
-    row = calm_rows[index]
+  for row in calm_rows {
     var marked = List<Int>()
     for above in -20..=20 {
-      if frame.at(spot(511, row - above)) != panel { marked.push(above) }
+      if frame.at(spot(501, row - above)) != panel { marked.push(above) }
     }
 
-    expect marked == [rise, rise + 1]
+    expect marked == [4, 5]  // 1 m is 3.8 pixels.
   }
 }
 
@@ -188,7 +221,7 @@ test "a marker's badges fill, and a line marks its arrival, from its own arrival
 
     // At these steps no trace is this low, so only the line can be there.
     for other in [0, 1, 3, 4] {
-      expect (frame.at(spot(220 + 145 * other, row + 19)).b > 0.5)
+      expect (frame.at(spot(260 + 120 * other, row + 18)).b > 0.5)
         == (other == arrival and arrival <= step)
     }
   }

@@ -15,6 +15,12 @@ pub const margin: F32 = 16.0
 pub const header_height: F32 = 48.0
 const chart_height: F32 = 48.0
 
+// The least size of text, which is also the width of each of its characters.
+pub const small_text: F32 = 8.0
+
+// Enough for seven digits of small text, with a point or a sign, and a unit.
+pub const number_room = 10.0 * small_text
+
 pub data Layout {
   width: Size,       // in pixels
   height: Size,      // in pixels

@@ -9,6 +9,10 @@ pub data Area { low: Vec2, high: Vec2 }
 pub fn Area.size(self) -> Vec2 { @high - @low }
 pub fn Area.center(self) -> Vec2 { (@low + @high) / 2.0 }
 
+pub fn Area.widened(self, by: F32) -> Area {
+  Area { low: @low - vec2(by, by), high: @high + vec2(by, by) }
+}
+
 // A line of text. It starts at its left end, halfway up its capitals, which are `size` high.
 pub data Label { text: Text, start: Vec2, size: F32, width: F32, paint: Rgb }
 
@@ -20,6 +24,9 @@ pub fn Label.new(text: Str, start: Vec2, size: F32, room: F32, paint: Rgb) -> La
 
 // Moves it so that its middle is where its start was.
 pub fn Label.centered(self) -> Label { Label { ..self, start: @start - vec2(@width / 2.0, 0.0) } }
+
+// Moves it so that it ends where its start was.
+pub fn Label.ending(self) -> Label { Label { ..self, start: @start - vec2(@width, 0.0) } }
 
 pub data Pen {
   canvas: Canvas,

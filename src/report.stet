@@ -14,6 +14,11 @@ fn rounded(value: F64, grain: F64 = 1.0) -> Text {
 // It has enough digits to tell one step from the next.
 pub fn seconds(time: F64, time_step: F64) -> Text { "{rounded(time, grain: time_step)} s" }
 
+pub fn meters(height: F64) -> Text { "{rounded(height)} m" }
+
+// For a scale, whose numbers aren't rounded, and have no exponent or needless zeros.
+pub fn exact_meters(length: F64) -> Text { "{length.without_exponent()} m" }
+
 // To the nearest millimeter.
 pub fn signed_meters(height: F64) -> Text {
   "{if height <= -0.0005 { "-" } else { "+" }}{height.abs().to_fixed(3)} m"
@@ -29,8 +34,8 @@ pub fn summary(scene: Scene, survey: Survey) -> Text {
   var text = "Time step: {rounded(survey.time_step)} s\n"
   for index, trace in survey.traces {
     name = printf.replace_control_chars(scene.markers[index].name)
-    highest = trace.heights.max() else panic("a trace has step 0")
-    text.add("{name}: {arrival_in_words(trace, survey.time_step)}, highest {rounded(highest)} m\n")
+    highest = meters(trace.highest_by(trace.heights.size - 1))
+    text.add("{name}: {arrival_in_words(trace, survey.time_step)}, highest {highest}\n")
   }
 
   text

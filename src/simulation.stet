@@ -145,6 +145,11 @@ pub fn Trace.arrival_by(self, step: Int) -> Int? {
   if @arrival is some(arrival) and arrival <= step { arrival } else { none }
 }
 
+// The highest that the marker has been, up to this step.
+pub fn Trace.highest_by(self, step: Int) -> F64 {
+  @heights[..step + 1].max() else panic("a trace has step 0")
+}
+
 // The traces are in the order of the scene's markers.
 pub data Survey { time_step: F64, traces: List<Trace> }
 
