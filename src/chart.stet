@@ -1,5 +1,6 @@
 // One marker's chart: its badge, its name, its trace and its readings.
 import shading { Vec2, vec2 }
+import ./axis { Axis }
 import ./layout { number_room, small_text }
 import ./palette { bright, faint, marker_color, muted, night, panel }
 import ./pen { Area, Label, Pen }
@@ -60,6 +61,13 @@ pub fn draw_badge(edit pen: Pen, index: Int, center: Vec2, has_arrived: Bool) {
   if not has_arrived { pen.disc(center, 8.0, night) }
   ink = if has_arrived { night } else { paint }
   pen.write(Label("{index + 1}", center, 9.0, room: 14.0, paint: ink).centered())
+}
+
+// The time axis that goes under this chart.
+pub fn Chart.axis(self) -> Axis {
+  plot = @places().plot
+  start = vec2(plot.low.x, @area.high.y)
+  Axis { scene: @scene, ticks: @scales.ticks, start, length: plot.size().x }
 }
 
 // Where a height at a step is.

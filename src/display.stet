@@ -1,5 +1,6 @@
 // Draws a whole frame: the title and the clock, the map, and a chart for each marker.
 import shading { Vec2, vec2 }
+import ./axis { Axis }
 import ./canvas { Canvas }
 import ./chart { Chart }
 import ./grid { Grid, Spot }
@@ -32,6 +33,10 @@ fn Display.chart(self, index: Int) -> Chart {
   Chart { scene: @scene, survey: @survey, scales: @scales, index, area: @layout.chart(index) }
 }
 
+fn Display.axis(self) -> Axis? {
+  if @scene.markers.is_empty() { none } else { @chart(@scene.markers.size - 1).axis() }
+}
+
 // All that's written, apart from the numbers in the badges.
 fn Display.labels(self, snapshot: Snapshot) -> List<Label> {
   title = vec2(margin, header_height / 2.0)
@@ -42,6 +47,7 @@ fn Display.labels(self, snapshot: Snapshot) -> List<Label> {
     Label(time, clock, 18.0, room: clock_room, paint: muted),
   ]
   for index in 0..@scene.markers.size { labels += @chart(index).labels(snapshot.step) }
+  if @axis() is some(axis) { labels += axis.labels() }
   labels
 }
 
@@ -66,6 +72,7 @@ pub fn Display.frame(self, snapshot: Snapshot) -> Canvas {
     @chart(index).draw(edit pen, snapshot.step)
   }
 
+  if @axis() is some(axis) { axis.draw(edit pen, snapshot.time) }
   pen.canvas
 }
 

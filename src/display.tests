@@ -288,3 +288,34 @@ test "the clock tells steps apart too, late in a scene" {
   frame = Display.new(scene, survey, Layout.of_width(scene, 960)).frame(snapshot).pixels
   expect reads(frame, spot(816, 24), 18, muted, "150.3 s")
 }
+
+test "the time axis is under the last chart, with its ticks in line with the traces" {
+  frame = frame_of_three_floats(0)
+  for seconds in 0..=10 {
+    expect (frame.at(spot(260 + 48 * seconds, 252)) != night) == (seconds % 2 == 0)
+  }
+
+  expect reads(frame, spot(448, 260), 8, muted, "4", width: 80)
+}
+
+test "a frame marks a splash on the axis by its own time, even between two steps" {
+  scene = timed_scene_of([".".repeat(24)], [splash_at(spot(0, 0), 6.0)], [spot(9, 0)], 10)
+  survey = Survey {
+    time_step: 2.5,
+    traces: [Trace { heights: List.filled(5, 0.0), arrival: none }],
+  }
+
+  time = each(5.9, 6.0)
+  snapshot = Snapshot { time, step: 2, heights: scene.fjord.terrain.map((_, _) => 0.0) }
+  frame = Display.new(scene, survey, Layout.of_width(scene, 960)).frame(snapshot).pixels
+
+  // The plot is from column 284 to 740.
+  expect (frame.at(spot(557, 148)) != night) == (time == 6.0)
+}
+
+test "a scene with no markers has no charts and no axis" {
+  scene = scene_of([".".repeat(24)], [spot(0, 0)], [], 10)
+  picture(scene, simulation.survey(scene), 10).pixels.for_each((at, pixel) => {
+    if at.row >= 30 { expect pixel == night }
+  })
+}

@@ -14,6 +14,7 @@ const units_across: F32 = 960.0
 pub const margin: F32 = 16.0
 pub const header_height: F32 = 48.0
 const chart_height: F32 = 48.0
+const axis_height: F32 = 28.0  // with the margin below it
 
 // The least size of text, which is also the width of each of its characters.
 pub const small_text: F32 = 8.0
@@ -30,6 +31,11 @@ pub data Layout {
   first_chart: Area,  // The others follow on below it.
 }
 
+// With no charts there's no time axis.
+fn room_under_charts(scene: Scene) -> F32 {
+  if scene.markers.is_empty() { margin / 2.0 } else { axis_height }
+}
+
 // The height follows from the scene. It's even, as most video formats need.
 pub fn Layout.of_width(scene: Scene, width: Width) -> Layout {
   unit = F32(width) / units_across
@@ -40,7 +46,7 @@ pub fn Layout.of_width(scene: Scene, width: Width) -> Layout {
   }
 
   top = F32(map_corner.row + map.height) / unit + margin / 2.0
-  bottom = top + F32(scene.markers.size) * chart_height + margin / 2.0
+  bottom = top + F32(scene.markers.size) * chart_height + room_under_charts(scene)
   Layout {
     width,
     height: (bottom * unit).to_int_clamped().round_up(2),
