@@ -1,10 +1,12 @@
-// Draws a whole frame: the title and the clock, the map, and a chart for each marker.
+// Draws a whole frame: the title and the clock, the map and its legend, and a chart for each
+// marker.
 import shading { Vec2, vec2 }
 import ./axis { Axis }
 import ./canvas { Canvas }
 import ./chart { Chart }
 import ./grid { Grid, Spot }
 import ./layout { Layout, header_height, margin }
+import ./legend { Legend }
 import ./map_view { MapView }
 import ./palette { bright, muted, night }
 import ./pen { Label, Pen }
@@ -21,12 +23,14 @@ pub type Display {
   survey: read Survey,
   scales: Scales,
   layout: Layout,
+  legend: Legend,
   map: MapView,
 }
 
 pub fn Display.new(scene: read Scene, survey: read Survey, layout: Layout) -> Display {
   scales = Scales.new(scene, survey)
-  Display { scene, survey, scales, layout, map: MapView.new(scene.fjord, layout.map) }
+  legend = Legend.new(layout, scales, scene.fjord.cell_size)
+  Display { scene, survey, scales, layout, legend, map: MapView.new(scene.fjord, layout.map) }
 }
 
 fn Display.chart(self, index: Int) -> Chart {
@@ -46,6 +50,7 @@ fn Display.labels(self, snapshot: Snapshot) -> List<Label> {
     Label(@scene.title, title, 18.0, room: clock.x - title.x - margin, paint: bright),
     Label(time, clock, 18.0, room: clock_room, paint: muted),
   ]
+  labels += @legend.labels
   for index in 0..@scene.markers.size { labels += @chart(index).labels(snapshot.step) }
   if @axis() is some(axis) { labels += axis.labels() }
   labels
@@ -62,6 +67,7 @@ pub fn Display.frame(self, snapshot: Snapshot) -> Canvas {
   )
   var pen = Pen { canvas: Canvas { pixels }, unit: @layout.unit }
   for label in @labels(snapshot) { pen.write(label) }
+  @legend.draw(edit pen)
   for splash in @scene.splashes {
     if splash.time <= snapshot.time { draw_iceberg(edit pen, @layout.place_of(splash.spot())) }
   }

@@ -35,10 +35,10 @@ test "a trace is drawn with crests up, as far as the frame's step and no further
     heights: scene.fjord.terrain.map((_, _) => 0.0),
   }).pixels
 
-  // The map ends at 48 + 240, so the chart's calm level is at 320. A step is 120 pixels wide.
-  expect pixels.at(spot(381, 301)).r > 0.7
-  expect pixels.at(spot(500, 338)).r > 0.7
-  expect pixels.at(spot(620, 301)) == panel
+  // The map ends at 48 + 240, so the chart's calm level is at 345. A step is 120 pixels wide.
+  expect pixels.at(spot(381, 326)).r > 0.7
+  expect pixels.at(spot(500, 363)).r > 0.7
+  expect pixels.at(spot(620, 326)) == panel
 
   // The marker's badge is over the middle of its cell.
   expect pixels.at(spot(360 - 7, 48 + 120)).r > 0.9
@@ -81,7 +81,7 @@ const three_floats = """
   }
   """
 
-const calm_rows = [120, 168, 216]
+const calm_rows = [145, 193, 241]
 
 // The frame that's 1 s after this step.
 fn frame_of_three_floats(step: Int) -> Grid<Rgb> {
@@ -292,10 +292,10 @@ test "the clock tells steps apart too, late in a scene" {
 test "the time axis is under the last chart, with its ticks in line with the traces" {
   frame = frame_of_three_floats(0)
   for seconds in 0..=10 {
-    expect (frame.at(spot(260 + 48 * seconds, 252)) != night) == (seconds % 2 == 0)
+    expect (frame.at(spot(260 + 48 * seconds, 277)) != night) == (seconds % 2 == 0)
   }
 
-  expect reads(frame, spot(448, 260), 8, muted, "4", width: 80)
+  expect reads(frame, spot(448, 285), 8, muted, "4", width: 80)
 }
 
 test "a frame marks a splash on the axis by its own time, even between two steps" {
@@ -310,12 +310,19 @@ test "a frame marks a splash on the axis by its own time, even between two steps
   frame = Display.new(scene, survey, Layout.of_width(scene, 960)).frame(snapshot).pixels
 
   // The plot is from column 284 to 740.
-  expect (frame.at(spot(557, 148)) != night) == (time == 6.0)
+  expect (frame.at(spot(557, 173)) != night) == (time == 6.0)
 }
 
 test "a scene with no markers has no charts and no axis" {
   scene = scene_of([".".repeat(24)], [spot(0, 0)], [], 10)
   picture(scene, simulation.survey(scene), 10).pixels.for_each((at, pixel) => {
-    if at.row >= 30 { expect pixel == night }
+    if at.row >= 39 { expect pixel == night }  // The legend ends there.
   })
+}
+
+test "a frame has the bar and the key under its map" {
+  frame = frame_of_three_floats(0)
+  expect List.filled_by(220, column => frame.at(spot(column, 108))).count(pixel => pixel == bright)
+    == 200
+  expect (frame.at(spot(880, 108)).b - map_view.trough.b).abs() < 0.001
 }

@@ -1,4 +1,4 @@
-// Shares a frame out between its header, its map and its charts.
+// Shares a frame out between its header, its map, its legend and its charts.
 import shading { Vec2, vec2 }
 import ./canvas
 import ./grid { Spot }
@@ -13,8 +13,13 @@ pub type Width = Int where 320 <= it <= 7680
 const units_across: F32 = 960.0
 pub const margin: F32 = 16.0
 pub const header_height: F32 = 48.0
+const legend_line_height: F32 = 15.0
+const gap_under_legend: F32 = 5.0
 const chart_height: F32 = 48.0
 const axis_height: F32 = 28.0  // with the margin below it
+
+// A badge or a block of ice can stick out of the map by this much.
+const map_clearance: F32 = 13.0
 
 // The least size of text, which is also the width of each of its characters.
 pub const small_text: F32 = 8.0
@@ -28,6 +33,8 @@ pub data Layout {
   unit: F32,         // in pixels
   map_corner: Spot,  // the pixel at the map's top left
   map: MapSize,
+  bar_start: Vec2,
+  key_end: Vec2,
   first_chart: Area,  // The others follow on below it.
 }
 
@@ -45,7 +52,9 @@ pub fn Layout.of_width(scene: Scene, width: Width) -> Layout {
     row: (header_height * unit).to_int_clamped(),
   }
 
-  top = F32(map_corner.row + map.height) / unit + margin / 2.0
+  legend_top = F32(map_corner.row + map.height) / unit + map_clearance
+  legend_middle = legend_top + legend_line_height / 2.0
+  top = legend_top + legend_line_height + gap_under_legend
   bottom = top + F32(scene.markers.size) * chart_height + room_under_charts(scene)
   Layout {
     width,
@@ -53,6 +62,8 @@ pub fn Layout.of_width(scene: Scene, width: Width) -> Layout {
     unit,
     map_corner,
     map,
+    bar_start: vec2(margin, legend_middle),
+    key_end: vec2(units_across - margin, legend_middle),
     first_chart: Area {
       low: vec2(margin, top),
       high: vec2(units_across - margin, top + chart_height),

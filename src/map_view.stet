@@ -7,8 +7,8 @@ import ./waves
 
 const shallows = color(0x3fa7a8)
 const depths = color(0x0f4270)
-const crest = color(0xeafaff)
-const trough = color(0x03122b)
+pub const crest = color(0xeafaff)
+pub const trough = color(0x03122b)
 const cliff = color(0x4b4a48)
 const heath = color(0x5f7349)
 const scree = color(0x8a8578)
@@ -116,6 +116,9 @@ fn Relief.color_at(self, fjord: Fjord, point: Vec2) -> Rgb {
   (ground * light * 0.9).mix(snow.mix(blue_ice, crevasses), smoothstep(0.15, 0.45, ice))
 }
 
+// The depth is a share of the deepest on the map.
+pub fn calm_color(depth: F32) -> Rgb { shallows.mix(depths, depth.sqrt()) }
+
 // All that stays the same about one pixel.
 data Backdrop {
   land: Rgb,
@@ -154,12 +157,7 @@ pub fn MapView.new(fjord: Fjord, size: MapSize) -> MapView {
     }
 
     depth = blend(water, spot => F32(fjord.terrain.at(spot).depth() / deepest))
-    Backdrop {
-      land: relief.color_at(fjord, point),
-      calm_water: shallows.mix(depths, depth.sqrt()),
-      wetness,
-      water,
-    }
+    Backdrop { land: relief.color_at(fjord, point), calm_water: calm_color(depth), wetness, water }
   })
 
   MapView { backdrops }

@@ -37,6 +37,18 @@ pub fn Pen.rectangle(edit self, low: Vec2, high: Vec2, paint: Rgb) {
   @canvas.rectangle(low * @unit, high * @unit, paint)
 }
 
+// A rectangle of whole pixels, as near as can be to the area's size. Each column's color goes by
+// its share of the way across, from 0 for the first to 1 for the last.
+pub fn Pen.block(edit self, area: Area, paint: fn(F32) -> Rgb) {
+  corner = (area.low * @unit).map(value => value.round())
+  size = (area.size() * @unit).map(value => value.round())
+  columns = size.x.to_int_clamped()
+  for column in 0..columns {
+    top = corner + vec2(F32(column), 0.0)
+    @canvas.rectangle(top, top + vec2(1.0, size.y), paint(F32(column) / F32(max(columns - 1, 1))))
+  }
+}
+
 pub fn Pen.line(edit self, from: Vec2, to: Vec2, thickness: F32, paint: Rgb) {
   @canvas.line(from * @unit, to * @unit, thickness * @unit, paint)
 }

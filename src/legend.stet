@@ -1,0 +1,82 @@
+// Says how to read the map: a bar for its distances, and a key to its colors.
+import shading { Rgb, Vec2, vec2 }
+import ./layout { Layout, number_room, small_text }
+import ./map_view
+import ./palette { bright, muted }
+import ./pen { Area, Label, Pen }
+import ./report
+import ./scales { Scales }
+
+const ramp_width: F32 = 120.0
+const swatch_width: F32 = 20.0
+const swatch_height: F32 = 9.0
+const bar_height: F32 = 4.0
+
+// Between a thing and its label, and between one thing and the next.
+const near: F32 = 5.0
+const apart: F32 = 14.0
+
+pub type Legend {
+  scales: Scales,
+  bar: Area,
+  ramp: Area,  // calm water, from the shallowest to the deepest
+  crest: Area,
+  trough: Area,
+  pub readonly labels: List<Label>,
+}
+
+fn label(text: Str, start: Vec2) -> Label {
+  Label(text, start, small_text, room: number_room, paint: muted)
+}
+
+// The key is laid out from right to left. These put one more part before `end`, and move that on.
+fn label_before(edit end: Vec2, text: Str, gap: F32) -> Label {
+  placed = label(text, end).ending()
+  end.x -= placed.width + gap
+  placed
+}
+
+fn swatch_before(edit end: Vec2, width: F32, gap: F32) -> Area {
+  placed = Area {
+    low: end - vec2(width, swatch_height / 2.0),
+    high: end + vec2(0.0, swatch_height / 2.0),
+  }
+
+  end.x -= width + gap
+  placed
+}
+
+pub fn Legend.new(layout: Layout, scales: Scales, cell_size: F64) -> Legend {
+  length = F32(scales.bar / cell_size) * layout.map.pixels_per_cell / layout.unit
+  bar_end = layout.bar_start + vec2(length, 0.0)
+  var end = layout.key_end, labels = List<Label>()
+  labels.push(label(report.exact_meters(scales.bar), bar_end + vec2(near, 0.0)))
+  labels.push(label_before(edit end, "trough", near))
+  trough = swatch_before(edit end, swatch_width, apart)
+  labels.push(label_before(edit end, "crest", near))
+  crest = swatch_before(edit end, swatch_width, apart)
+  labels.push(label_before(edit end, report.exact_meters(scales.deepest), near))
+  ramp = swatch_before(edit end, ramp_width, near)
+  labels.push(label_before(edit end, report.exact_meters(scales.shallowest), small_text))
+  labels.push(label_before(edit end, "depth", 0.0))
+  rise = vec2(0.0, bar_height / 2.0)
+  bar = Area { low: layout.bar_start - rise, high: bar_end + rise }
+  Legend { scales, bar, ramp, crest, trough, labels }
+}
+
+// The calm water's color, this share of the way from the shallowest to the deepest.
+fn Legend.ramp_color(self, share: F32) -> Rgb {
+  shallowest = F32(@scales.shallowest / @scales.deepest)
+  map_view.calm_color(shallowest + share * (1.0 - shallowest))
+}
+
+// All but the labels.
+pub fn Legend.draw(self, edit pen: Pen) {
+  pen.block(@bar, _ => bright)
+
+  // Without its border, the trough would be lost in the background.
+  for swatch in [@ramp, @crest, @trough] { pen.block(swatch.widened(1.0), _ => muted) }
+  pen.block(@ramp, share => @ramp_color(share))
+  pen.block(@crest, _ => map_view.crest)
+  pen.block(@trough, _ => map_view.trough)
+}
