@@ -133,29 +133,45 @@ pub fn first_boxed(text: Str) -> Char? {
   text.chars.first_where(character => parts_of(character).any(symbol => shape_of(symbol) == box))
 }
 
-// A text's `size` is the height of its capitals, in pixels.
-pub fn width_of(text: Str, size: F32) -> F32 {
-  F32(symbols_of(text).count(symbol => not is_accent(symbol))) * letter_pitch * size / letter_height
+fn count_without_accents(symbols: [Char]) -> F32 {
+  F32(symbols.count(symbol => not is_accent(symbol)))
 }
 
-// The largest size, up to `size`, at which the text fits.
+// A text's `size` is the height of its capitals, in pixels.
+pub fn width_of(text: Str, size: F32) -> F32 {
+  count_without_accents(symbols_of(text)) * letter_pitch * size / letter_height
+}
+
+// The largest size, up to `size`, at which the text would fit if each character were one letter.
+// So ß, which is drawn as SS, doesn't make a name lower, and `write` makes it narrower instead.
 pub fn size_to_fit(text: Str, size: F32, width: F32) -> F32 {
-  full_width = width_of(text, size)
+  full_width = count_without_accents(text.char_list()) * letter_pitch * size / letter_height
   if full_width <= width { size } else { size * width / full_width }
 }
 
-// `start` is at the text's left end, halfway up its capitals.
-pub fn write(edit canvas: Canvas, text: Str, start: Vec2, size: F32, paint: Rgb) {
-  scale = size / letter_height
+// `start` is at the text's left end, halfway up its capitals. A text that's wider than `room` is
+// made narrower.
+pub fn write(
+  edit canvas: Canvas,
+  text: Str,
+  start: Vec2,
+  size: F32,
+  paint: Rgb,
+  room: F32 = F32.max_value(),
+) {
+  full_width = width_of(text, size)
+  scale = vec2(if full_width > room { room / full_width } else { 1.0 }, 1.0) * size / letter_height
   var letters = 0
   for symbol in symbols_of(text) {
     if not is_accent(symbol) { letters += 1 }
-    origin = start + vec2(F32(letters - 1) * letter_pitch + 1.0, -5.0) * scale
+
+    // An accent with no letter before it goes on the first one, and not in front of the text.
+    origin = start + vec2(F32(max(letters - 1, 0)) * letter_pitch + 1.0, -5.0).times(scale)
     for stroke in shape_of(symbol).words() {
       points = stroke.bytes.chunks(2)
-        .map(pair => origin + vec2(F32(pair[0] - '0'), F32(pair[1] - '0')) * scale)
+        .map(pair => origin + vec2(F32(pair[0] - '0'), F32(pair[1] - '0')).times(scale))
       for index in 1..points.size {
-        canvas.line(points[index - 1], points[index], 0.8 * scale, paint)
+        canvas.line(points[index - 1], points[index], 0.8 * scale.x, paint)
       }
     }
   }

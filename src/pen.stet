@@ -18,8 +18,8 @@ pub data Label { text: Text, start: Vec2, size: F32, width: F32, paint: Rgb }
 
 // A text that's wider than `room` is made smaller.
 pub fn Label.new(text: Str, start: Vec2, size: F32, room: F32, paint: Rgb) -> Label {
-  width = min(lettering.width_of(text, size), room)
-  Label { text, start, size: lettering.size_to_fit(text, size, room), width, paint }
+  fitted = lettering.size_to_fit(text, size, room)
+  Label { text, start, size: fitted, width: min(lettering.width_of(text, fitted), room), paint }
 }
 
 // Moves it so that its middle is where its start was.
@@ -58,5 +58,6 @@ pub fn Pen.disc(edit self, center: Vec2, radius: F32, paint: Rgb) {
 }
 
 pub fn Pen.write(edit self, label: Label) {
-  lettering.write(edit @canvas, label.text, label.start * @unit, label.size * @unit, label.paint)
+  (start, size, room) = (label.start * @unit, label.size * @unit, label.width * @unit)
+  lettering.write(edit @canvas, label.text, start, size, label.paint, room)
 }

@@ -23,3 +23,29 @@ test "a long text shrinks to its room, so that a name can't run into a trace" {
   small.write(Label("Sandvika", vec2(2.0, 10.0), 3.0, room: 99.0, paint: white))
   expect long.canvas.ppm() == small.canvas.ppm()
 }
+
+// The area of the pixels that aren't black.
+fn ink_of(pen: Pen) -> Area {
+  var ink = Area { low: vec2(99.0, 99.0), high: vec2(0.0, 0.0) }
+  pen.canvas.pixels.for_each((at, pixel) => {
+    corner = vec2(F32(at.column), F32(at.row))
+    if pixel != black {
+      ink = Area { low: ink.low.min(corner), high: ink.high.max(corner + vec2(1.0, 1.0)) }
+    }
+  })
+
+  ink
+}
+
+test "a character that's drawn as several letters makes a text narrower, and not lower" {
+  var pen = blank_pen(2.0)
+  pen.write(Label(each("Fuße", "ﬃﬃﬃﬃ"), vec2(2.0, 10.0), 6.0, room: 24.0, paint: white))
+  ink = ink_of(pen)
+  expect ink.size().y == 14.0 and 4.0 <= ink.low.x and 50.0 <= ink.high.x <= 52.0
+}
+
+test "an accent at the start of a text isn't drawn in front of it" {
+  var pen = blank_pen(2.0)
+  pen.write(Label("\u{301}e", vec2(10.0, 10.0), 6.0, room: 24.0, paint: white))
+  expect ink_of(pen).low.x >= 20.0
+}
