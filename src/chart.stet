@@ -1,7 +1,7 @@
 // One marker's chart: its badge, its name, its trace and its readings.
-import shading { Vec2, vec2 }
-import ./axis { Axis }
-import ./layout { number_room, small_text }
+import shading { Rgb, Vec2, vec2 }
+import ./axis { Axis, tick_label_room }
+import ./layout { margin, number_room, small_text }
 import ./palette { bright, faint, marker_color, muted, night, panel }
 import ./pen { Area, Label, Pen }
 import ./report
@@ -10,7 +10,6 @@ import ./scene { Scene }
 import ./simulation { Survey, Trace }
 
 const name_indent: F32 = 30.0
-const name_room: F32 = 166.0
 const reading_room = 8.0 * small_text + number_room
 const arrival_caption_room = 14.0 * small_text
 const arrival_room = arrival_caption_room + number_room
@@ -30,25 +29,53 @@ pub data Chart {
 data Places {
   badge: Vec2,
   name: Vec2,
+  name_room: F32,
   height: Vec2,
   highest: Vec2,
   arrival: Vec2,
   plot: Area,  // the scene's duration across, and the height scale up and down
 }
 
+// A chart has its name and its arrival above its plot if it's high enough, which makes the plot
+// longer. A narrow chart has to be that high.
 fn Chart.places(self) -> Places {
+  if @area.size().y >= 50.0 { @places_under_heading() } else { @places_in_a_row() }
+}
+
+// For the scale's labels and marks, to the left of the panel.
+fn Chart.gutter(self) -> F32 { @scale_label("+", @area.low).width + 12.0 }
+
+fn Chart.places_in_a_row(self) -> Places {
   Area { low, high } = @area
   (name_left, right_side, middle) = (low.x + name_indent, high.x - arrival_room, @area.center().y)
-  gutter = @scale_label("+", low).width + 12.0
+  name_room = 20.0 * small_text + 6.0
   Places {
     badge: vec2(low.x + 10.0, middle),
     name: vec2(name_left, middle - 6.0),
+    name_room,
     height: vec2(name_left, middle + 9.0),
     highest: vec2(right_side, middle + 9.0),
     arrival: vec2(right_side, middle - 6.0),
     plot: Area {
-      low: vec2(name_left + name_room + gutter, low.y + 1.0),
+      low: vec2(name_left + name_room + @gutter(), low.y + 1.0),
       high: vec2(right_side - 8.0, high.y - 1.0),
+    }.widened(-panel_padding),
+  }
+}
+
+fn Chart.places_under_heading(self) -> Places {
+  Area { low, high } = @area
+  Places {
+    badge: low + vec2(10.0, 12.0),
+    name: low + vec2(name_indent, 11.5),
+    name_room: @area.size().x - name_indent - arrival_room - 8.0,
+    height: low + vec2(0.0, 31.0),
+    highest: low + vec2(0.0, 44.0),
+    arrival: vec2(high.x - arrival_room, low.y + 11.5),
+    // Half of the axis's last label is past the plot's end, and may use the frame's margin.
+    plot: Area {
+      low: low + vec2(reading_room + @gutter(), 22.0),
+      high: high - vec2(tick_label_room / 2.0 - margin, 1.0),
     }.widened(-panel_padding),
   }
 }
@@ -60,7 +87,11 @@ pub fn draw_badge(edit pen: Pen, index: Int, center: Vec2, has_arrived: Bool) {
   pen.disc(center, 10.0, paint)
   if not has_arrived { pen.disc(center, 8.0, night) }
   ink = if has_arrived { night } else { paint }
-  pen.write(Label("{index + 1}", center, 9.0, room: 14.0, paint: ink).centered())
+  pen.write(badge_label(index, center, ink))
+}
+
+fn badge_label(index: Int, center: Vec2, paint: Rgb) -> Label {
+  Label("{index + 1}", center, 9.0, room: 2.0 * small_text, paint).centered()
 }
 
 // The time axis that goes under this chart.
@@ -126,7 +157,7 @@ fn reading(start: Vec2, caption: Str, value: Str) -> List<Label> {
 }
 
 pub fn Chart.labels(self, step: Int) -> List<Label> {
-  Places { name, height, highest, arrival, plot, .. } = @places()
+  Places { name, name_room, height, highest, arrival, plot, .. } = @places()
   (trace, paint) = (@survey.traces[@index], marker_color(@index))
   (caption, time) = arrival_label(trace, step, @survey.time_step)
   scale_right = plot.low.x - panel_padding - 5.0

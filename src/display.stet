@@ -5,7 +5,7 @@ import ./axis { Axis }
 import ./canvas { Canvas }
 import ./chart { Chart }
 import ./grid { Grid, Spot }
-import ./layout { Layout, header_height, margin }
+import ./layout { Layout, margin }
 import ./legend { Legend }
 import ./map_view { MapView }
 import ./palette { bright, muted, night }
@@ -43,7 +43,7 @@ fn Display.axis(self) -> Axis? {
 
 // All that's written, apart from the numbers in the badges.
 fn Display.labels(self, snapshot: Snapshot) -> List<Label> {
-  title = vec2(margin, header_height / 2.0)
+  title = vec2(margin, @layout.title_middle)
   clock = vec2(@layout.right() - clock_room, title.y)
   time = report.seconds(snapshot.time, @survey.time_step)
   var labels: List<Label> = [

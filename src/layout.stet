@@ -9,17 +9,18 @@ import ./scene { Scene }
 // From the least that can be read up to an 8K screen, which takes some gigabytes of memory.
 pub type Width = Int where 320 <= it <= 7680
 
-// Lengths here are in units, which are the pixels of a frame that's `units_across` wide.
+// Lengths here are in units. A frame of a given width is `units_across` wide, and a screen has its
+// own number of them.
 const units_across: F32 = 960.0
 pub const margin: F32 = 16.0
 pub const header_height: F32 = 48.0
-const legend_line_height: F32 = 15.0
-const gap_under_legend: F32 = 5.0
+pub const legend_line_height: F32 = 15.0
+pub const gap_under_legend: F32 = 5.0
 const chart_height: F32 = 48.0
 const axis_height: F32 = 28.0  // with the margin below it
 
 // A badge or a block of ice can stick out of the map by this much.
-const map_clearance: F32 = 13.0
+pub const map_clearance: F32 = 13.0
 
 // The least size of text, which is also the width of each of its characters.
 pub const small_text: F32 = 8.0
@@ -28,9 +29,10 @@ pub const small_text: F32 = 8.0
 pub const number_room = 10.0 * small_text
 
 pub data Layout {
-  width: Size,       // in pixels
-  height: Size,      // in pixels
-  unit: F32,         // in pixels
+  width: Size,   // in pixels
+  height: Size,  // in pixels
+  unit: F32,     // in pixels
+  title_middle: F32,
   map_corner: Spot,  // the pixel at the map's top left
   map: MapSize,
   bar_start: Vec2,
@@ -39,7 +41,7 @@ pub data Layout {
 }
 
 // With no charts there's no time axis.
-fn room_under_charts(scene: Scene) -> F32 {
+pub fn room_under_charts(scene: Scene) -> F32 {
   if scene.markers.is_empty() { margin / 2.0 } else { axis_height }
 }
 
@@ -60,6 +62,7 @@ pub fn Layout.of_width(scene: Scene, width: Width) -> Layout {
     width,
     height: (bottom * unit).to_int_clamped().round_up(2),
     unit,
+    title_middle: header_height / 2.0,
     map_corner,
     map,
     bar_start: vec2(margin, legend_middle),

@@ -33,15 +33,16 @@ pub data Pen {
   unit: F32,  // in pixels
 }
 
+fn Pen.nearest_pixels(self, units: Vec2) -> Vec2 { (units * @unit).map(value => value.round()) }
+
 pub fn Pen.rectangle(edit self, low: Vec2, high: Vec2, paint: Rgb) {
-  @canvas.rectangle(low * @unit, high * @unit, paint)
+  @canvas.rectangle(@nearest_pixels(low), @nearest_pixels(high), paint)
 }
 
 // A rectangle of whole pixels, as near as can be to the area's size. Each column's color goes by
 // its share of the way across, from 0 for the first to 1 for the last.
 pub fn Pen.block(edit self, area: Area, paint: fn(F32) -> Rgb) {
-  corner = (area.low * @unit).map(value => value.round())
-  size = (area.size() * @unit).map(value => value.round())
+  (corner, size) = (@nearest_pixels(area.low), @nearest_pixels(area.size()))
   columns = size.x.to_int_clamped()
   for column in 0..columns {
     top = corner + vec2(F32(column), 0.0)
