@@ -151,9 +151,12 @@ fn Chart.scale_label(self, sign: Str, end: Vec2) -> Label {
 
 // The value is a label of its own, so that a very long number doesn't shrink its caption.
 fn reading(start: Vec2, caption: Str, value: Str) -> List<Label> {
-  first = Label("{caption} ", start, small_text, room: number_room, paint: muted)
-  room = reading_room - first.width
-  [first, Label(value, start + vec2(first.width, 0.0), small_text, room, paint: muted)]
+  first = Label(caption, start, small_text, room: reading_room, paint: muted)
+  indent = first.width + small_text
+  [
+    first,
+    Label(value, start + vec2(indent, 0.0), small_text, room: reading_room - indent, paint: muted),
+  ]
 }
 
 pub fn Chart.labels(self, step: Int) -> List<Label> {

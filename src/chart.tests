@@ -1,4 +1,7 @@
-import ./samples { cove }
+import ./canvas { Canvas }
+import ./exhibit { Exhibit, Numbers, touched_by }
+import ./samples { cove, spot }
+import ./screen { Screen }
 
 test "the label gives the arrival from its own step on" {
   reached = Trace { heights: [0.0, 0.0, 1.0, 0.0], arrival: 2 }
@@ -18,4 +21,80 @@ test "an arrival's time, printed or drawn, is nearer to its own step than to any
   expect (seconds / time_step).is_near(F64(step), 0.500001)
   printed = report.summary(Scene.parse(cove), Survey { time_step, traces: [trace] })
   expect printed.contains("arrives at {drawn} (step {step})")
+}
+
+test "the number in a badge is never smaller than small text, up to 12" {
+  expect badge_label(each(0..12), vec2(0.0, 0.0), night).size >= small_text
+}
+
+// These have low charts in a row, low ones under a heading, and high ones.
+const screens_and_markers: List<(Screen, Int)> = [
+  (Screen { width: 480, height: 853 }, 12),
+  (Screen { width: 853, height: 480 }, 12),
+  (Screen { width: 601, height: 801 }, 3),
+]
+
+fn exhibit_with(markers: Int, numbers: Numbers) -> Exhibit {
+  Exhibit { columns: 30, rows: 40, markers, numbers, words: :short }
+}
+
+test "a trace that reaches the very top, bottom and end of its chart stays on its panel" {
+  (screen, markers) = each(screens_and_markers)
+  exhibit = exhibit_with(markers, each(Numbers.ordinary, Numbers.too_long))
+  (scene, survey) = (exhibit.scene(), exhibit.survey())
+  (scales, layout) = (Scales.new(scene, survey), screen.layout_for(scene))
+  expect scales.height == exhibit.numbers.peak
+  chart = Chart { scene, survey, scales, index: 1, area: layout.chart(1) }
+  at_start = touched_by(layout, (edit pen) => chart.draw(edit pen, 0))
+  for step in [1, 8] {
+    expect touched_by(layout, (edit pen) => chart.draw(edit pen, step)) == at_start
+  }
+}
+
+// The middles of the first and last of these pixels that are lit.
+fn lit_span(pixels: [Rgb], is_lit: fn(Rgb) -> Bool) -> (F32, F32) {
+  first = pixels.find_where(is_lit) else panic("nothing is drawn")
+  last = pixels.find_last_where(is_lit) else panic("nothing is drawn")
+  (F32(first) + 0.5, F32(last) + 0.5)
+}
+
+test "on every chart of a screen, a height reads true against the marks and a time against the axis" {
+  (screen, markers) = each(screens_and_markers)
+  exhibit = exhibit_with(markers, :uneven)  // At step 7 of 8 it's at -1234.567 m, of 2000.
+  (scene, survey) = (exhibit.scene(), exhibit.survey())
+  (scales, layout) = (Scales.new(scene, survey), screen.layout_for(scene))
+  charts = List.filled_by(markers, index => Chart {
+    scene,
+    survey,
+    scales,
+    index,
+    area: layout.chart(index),
+  })
+
+  var pen = Pen { canvas: Canvas.filled(layout.width, layout.height, night), unit: layout.unit }
+  for chart in charts { chart.draw(edit pen, 7) }
+  axis = charts[markers - 1].axis()
+  axis.draw(edit pen, 0.0)
+  (pixels, unit) = (pen.canvas.pixels, layout.unit)
+  line_row = ((axis.start.y + 10.0) * unit).to_int_clamped()
+  line = List.filled_by(layout.width, column => pixels.at(spot(column, line_row)))
+  (start, end) = lit_span(line, pixel => pixel.g > 0.2)
+  var reaches = List<F32>()
+  for chart in charts {
+    first_row = (chart.area.low.y * unit).to_int_clamped()
+    rows = (chart.area.size().y * unit).to_int_clamped()
+    marks_column = ((axis.start.x - 6.0) * unit).to_int_clamped()
+    marks = List.filled_by(rows, row => pixels.at(spot(marks_column, first_row + row)))
+    (top, bottom) = lit_span(marks, pixel => pixel.g > 0.2)
+    reaches.push((bottom - top) / 2.0)
+    tip = vec2(
+      start + (end - start) * 7.0 / 8.0,
+      F32(first_row) + top + (bottom - top) * 3234.567 / 4000.0,
+    )
+    expect (chart.point(chart.places().plot, 7, -1234.567) * unit - tip).max_abs_component() <= 1.0
+    shown = pixels.at(spot(tip.x.to_int_clamped(), tip.y.to_int_clamped()))
+    expect (shown.g - marker_color(chart.index).g).abs() < 0.01
+  }
+
+  expect reaches.all(reach => (reach - reaches[0]).abs() <= 1.0)
 }

@@ -1,8 +1,11 @@
 import shading { Rgb }
+import ./exhibit { Exhibit, Numbers, Words, holds, ink_of, map_area, overlap, touched_by }
 import ./lettering
 import ./palette { marker_color, panel }
+import ./pen { Area }
 import ./playback
 import ./samples { cove, scene_of, splash_at, spot, timed_scene_of }
+import ./screen { Screen }
 import ./simulation { Trace }
 
 fn picture(scene: Scene, survey: Survey, step: Int) -> Canvas {
@@ -325,4 +328,104 @@ test "a frame has the bar and the key under its map" {
   expect List.filled_by(220, column => frame.at(spot(column, 108))).count(pixel => pixel == bright)
     == 200
   expect (frame.at(spot(880, 108)).b - map_view.trough.b).abs() < 0.001
+}
+
+// Its map is a single pixel, which makes it quick. The rest is laid out in full.
+fn display_without_map(scene: read Scene, survey: read Survey, screen: Screen) -> Display {
+  layout = screen.layout_for(scene)
+  dot = Layout { ..layout, map: map_view.MapSize.within(scene.fjord, 1, 1) }
+  quick = Display.new(scene, survey, dot)
+  Display { ..quick, layout, legend: Legend.new(layout, quick.scales, scene.fjord.cell_size) }
+}
+
+fn check_labels(exhibit: Exhibit, screen: Screen) {
+  (scene, survey) = (exhibit.scene(), exhibit.survey())
+  display = display_without_map(scene, survey, screen)
+  layout = display.layout
+  expect (layout.width, layout.height) == (screen.width, screen.height)
+
+  // The whole map shows, with square cells, and with room all round for a badge.
+  map = map_area(layout)
+  cells = vec2(F32(exhibit.columns), F32(exhibit.rows))
+  expect (map.size() - cells * layout.map.pixels_per_cell).max_abs_component() <= 0.501
+  labels = display.labels(exhibit.snapshot(7))
+  areas = [map.widened(11.5 * layout.unit + 0.5)] + labels.map(label => ink_of(label, layout.unit))
+  whole = Area { low: vec2(0.0, 0.0), high: vec2(F32(screen.width), F32(screen.height)) }
+  for index, area in areas {
+    expect holds(whole, area)
+    expect areas[..index].find_where(other => overlap(other, area)) is none
+  }
+
+  for label in labels {
+    is_too_long = label.text.bytes.count(byte => byte.is_digit()) > 7
+      or (exhibit.words is :too_long and label.text.contains("Å"))
+    least = F32(min(screen.width, screen.height)) / 90.0
+    if not is_too_long { expect label.size * layout.unit >= least - 0.0001 }
+  }
+}
+
+test "on any screen, labels are large enough, whole, and clear of each other and the map" (
+  exhibit: Exhibit,
+  screen: Screen,
+) {
+  check_labels(exhibit, screen)
+}
+
+// The smallest of each shape, where a pixel matters most.
+const tight_screens = [
+  Screen { width: 480, height: 480 },
+  Screen { width: 853, height: 480 },
+  Screen { width: 480, height: 853 },
+  Screen { width: 1440, height: 480 },
+  Screen { width: 480, height: 1440 },
+  Screen { width: 637, height: 481 },
+]
+
+test "so they are on the tightest screens, with the longest texts and numbers" {
+  (screen, numbers) = (each(tight_screens), each(Numbers.all))
+  for (markers, words) in [(12, Words.longest), (12, :spread), (9, :too_long), (1, :longest)] {
+    for (columns, rows) in [(70, 1), (40, 40), (30, 70), (1, 70)] {
+      check_labels(Exhibit { columns, rows, markers, numbers, words }, screen)
+    }
+  }
+}
+
+test "no pixel of a screen is in two of its parts, and none of them runs off the edge" {
+  set_time_limit(120s)
+  (screen, columns, rows, numbers) = each(
+    (tight_screens[0], 70, 9, Numbers.large),
+    (tight_screens[0], 20, 70, Numbers.uneven),
+    (tight_screens[1], 70, 60, Numbers.large),
+    (tight_screens[2], 60, 70, Numbers.tiny),
+    (tight_screens[4], 1, 40, Numbers.ordinary),
+  )
+  exhibit = Exhibit { columns, rows, markers: 12, numbers, words: :longest }
+  (scene, survey, snapshot) = (exhibit.scene(), exhibit.survey(), exhibit.snapshot(8))
+  display = display_without_map(scene, survey, screen)
+  layout = display.layout
+  parts = [
+    touched_by(layout, (edit pen) => {
+      pen.canvas.rectangle(map_area(layout).low, map_area(layout).high, bright)
+      for index, marker in scene.markers {
+        chart.draw_badge(edit pen, index, layout.place_of(marker.spot()), true)
+        draw_iceberg(edit pen, layout.place_of(marker.spot()))
+      }
+    }),
+    touched_by(layout, (edit pen) => for label in display.labels(snapshot) { pen.write(label) }),
+    touched_by(layout, (edit pen) => display.legend.draw(edit pen)),
+    touched_by(layout, (edit pen) => display.chart(11).axis().draw(edit pen, snapshot.time)),
+    touched_by(
+      layout,
+      (edit pen) => for pair in 0..6 { display.chart(2 * pair).draw(edit pen, 8) },
+    ),
+    touched_by(
+      layout,
+      (edit pen) => for pair in 0..6 { display.chart(2 * pair + 1).draw(edit pen, 8) },
+    ),
+  ]
+  parts[0].for_each((at, _) => {
+    owners = parts.count(part => part.at(at))
+    if owners > 0 { expect (at, owners) == (at, 1) }
+    if owners > 0 and not parts[0].at(at) { expect at.neighbors().all(next => parts[0].has(next)) }
+  })
 }

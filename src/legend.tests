@@ -4,6 +4,7 @@ import ./map_view { MapView }
 import ./palette { night }
 import ./samples { scene_of, spot }
 import ./scene { Scene }
+import ./screen { Screen }
 import ./simulation
 
 fn legend_of(scene: Scene, layout: Layout) -> Legend {
@@ -33,7 +34,12 @@ test "the bar is as long as the cells that it says, to the nearest pixel" {
     (900, 1, "2000 m", 200.0),
   )
   scene = scene_of(List.filled(rows, ".".repeat(columns)), [], [], 1)
-  layout = Layout.of_width(scene, each(320, 777))
+  layout = each([
+    Layout.of_width(scene, 320),
+    Layout.of_width(scene, 777),
+    Screen { width: 480, height: 1440 }.layout_for(scene),
+    Screen { width: 801, height: 601 }.layout_for(scene),
+  ])
   legend = legend_of(scene, layout)
   length = colors_along(drawn(legend, layout), legend.bar, layout.unit).size
   map_side = max(layout.map.width, layout.map.height)
