@@ -1,6 +1,8 @@
 // Puts a survey into words.
 import printf
+import ./scales { Scales }
 import ./scene { Scene }
+import ./screen { Screen }
 import ./simulation { Survey, Trace }
 
 // Rounds to three significant digits, or to more if the last would be worth more than `grain`. It
@@ -39,6 +41,18 @@ pub fn summary(scene: Scene, survey: Survey) -> Text {
   }
 
   text
+}
+
+// A line for the caption on the exhibit's wall.
+pub fn caption(screen: Screen, scales: Scales) -> Text {
+  parts = [
+    "{screen.width} by {screen.height}",
+    "heights to {exact_meters(scales.height)}",
+    "ticks every {scales.tick_gap().without_exponent()} s",
+    "bar of {exact_meters(scales.bar)}",
+    "depths {scales.shallowest.without_exponent()} to {exact_meters(scales.deepest)}",
+  ]
+  "Screen: {parts.join(", ")}\n"
 }
 
 expect [0.0, 0.0012345, 0.325, 6.825, 71.26, 1234.6].map(value => rounded(value))

@@ -34,3 +34,16 @@ test "an arrival late in a scene isn't printed as coming before the ice fell" {
   line = summary(late, simulation.survey(late)).lines()[1]
   expect line.words().get(3)?.to_float() is some(time) and 100.1 < time < 100.3
 }
+
+test "the caption's numbers have no exponent and no needless zeros" {
+  scales = Scales {
+    height: 2e21,
+    ticks: [0.0, 0.0002],
+    bar: 1e12,
+    shallowest: 0.001,
+    deepest: 120.250,
+  }
+
+  expect caption(Screen { width: 801, height: 601 }, scales)
+    == "Screen: 801 by 601, heights to 2000000000000000000000 m, ticks every 0.0002 s, bar of 1000000000000 m, depths 0.001 to 120.25 m\n"
+}

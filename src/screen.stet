@@ -14,6 +14,23 @@ type Side = Int where 480 <= it <= 4096
 // In pixels.
 pub data Screen { width: Side, height: Side } where width <= 3 * height, height <= 3 * width
 
+pub Screen is Shown {
+  fn text(self) -> Text { "{@width}x{@height}" }
+}
+
+pub Screen is FromText {
+  misfit =
+    "must be like 1920x1080, with sides from 480 to 4096, and neither over three times the other"
+
+  fn read(text: Str) -> Screen? {
+    (before, after) = text.cut('x')
+    width = try Side.of(try before.parse_digits(10))
+    height = try Side.of(try (try after).parse_digits(10))
+    if width > 3 * height or height > 3 * width { return none }
+    Screen { width, height }
+  }
+}
+
 pub const most_markers = 12
 
 // Lengths here are in units, of a size that makes small text a ninetieth of the shorter side. So

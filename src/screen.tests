@@ -34,3 +34,8 @@ test "on 1920x1080 and 1080x1920, a map of any shape is three fifths as wide as 
     }
   }
 }
+
+test "a screen's size is read up to its limits" {
+  text = each("1920x1080", "480x480", "4096x4096", "1440x480", "480x1440", "1366x4096", "801x601")
+  expect Screen.read(text) is some(screen) and "{screen.width}x{screen.height}" == text
+}
