@@ -48,7 +48,10 @@ fn swatch_before(edit end: Vec2, width: F32, gap: F32) -> Area {
 
 pub fn Legend.new(layout: Layout, scales: Scales, cell_size: F64) -> Legend {
   length = F32(scales.bar / cell_size) * layout.map.pixels_per_cell / layout.unit
-  bar_end = layout.bar_start + vec2(length, 0.0)
+
+  // It starts on a whole pixel, so that only one of its ends is rounded.
+  bar_start = (layout.bar_start * layout.unit).map(value => value.round()) / layout.unit
+  bar_end = bar_start + vec2(length, 0.0)
   var end = layout.key_end, labels = List<Label>()
   labels.push(label(report.exact_meters(scales.bar), bar_end + vec2(near, 0.0)))
   labels.push(label_before(edit end, "trough", near))
@@ -60,7 +63,7 @@ pub fn Legend.new(layout: Layout, scales: Scales, cell_size: F64) -> Legend {
   labels.push(label_before(edit end, report.exact_meters(scales.shallowest), small_text))
   labels.push(label_before(edit end, "depth", 0.0))
   rise = vec2(0.0, bar_height / 2.0)
-  bar = Area { low: layout.bar_start - rise, high: bar_end + rise }
+  bar = Area { low: bar_start - rise, high: bar_end + rise }
   Legend { scales, bar, ramp, crest, trough, labels }
 }
 
@@ -72,11 +75,16 @@ fn Legend.ramp_color(self, share: F32) -> Rgb {
 
 // All but the labels.
 pub fn Legend.draw(self, edit pen: Pen) {
-  pen.block(@bar, _ => bright)
+  pen.rectangle(@bar.low, @bar.high, bright)
 
-  // Without its border, the trough would be lost in the background.
-  for swatch in [@ramp, @crest, @trough] { pen.block(swatch.widened(1.0), _ => muted) }
-  pen.block(@ramp, share => @ramp_color(share))
-  pen.block(@crest, _ => map_view.crest)
-  pen.block(@trough, _ => map_view.trough)
+  // Without its border, the trough would be lost in the background. It's a pixel on the smallest
+  // screen.
+  for swatch in [@ramp, @crest, @trough] {
+    border = swatch.widened(1.5)
+    pen.rectangle(border.low, border.high, muted)
+  }
+
+  pen.gradient(@ramp, share => @ramp_color(share))
+  pen.rectangle(@crest.low, @crest.high, map_view.crest)
+  pen.rectangle(@trough.low, @trough.high, map_view.trough)
 }

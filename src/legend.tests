@@ -78,3 +78,16 @@ test "each of the key's labels is next to its own color" {
   expect parts.sorted_by(part => part.0).map(part => part.1).join(" ")
     == "20 m depth 10 m [ramp] 40 m [light] crest [dark] trough"
 }
+
+test "the trough's color has a border all round, even on the smallest screens" {
+  scene = scene_of(["...", "..."], [], [spot(0, 0)], 1)
+  layout = Screen { width: 480, height: each(480..490) }.layout_for(scene)
+  pixels = drawn(legend_of(scene, layout), layout)
+  var shown = 0
+  pixels.for_each((at, pixel) => if looks_like(pixel, map_view.trough) {
+    shown += 1
+    expect at.neighbors().all(next => pixels.at(next) != night)
+  })
+
+  expect shown >= 70
+}

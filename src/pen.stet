@@ -39,14 +39,15 @@ pub fn Pen.rectangle(edit self, low: Vec2, high: Vec2, paint: Rgb) {
   @canvas.rectangle(@nearest_pixels(low), @nearest_pixels(high), paint)
 }
 
-// A rectangle of whole pixels, as near as can be to the area's size. Each column's color goes by
-// its share of the way across, from 0 for the first to 1 for the last.
-pub fn Pen.block(edit self, area: Area, paint: fn(F32) -> Rgb) {
-  (corner, size) = (@nearest_pixels(area.low), @nearest_pixels(area.size()))
-  columns = size.x.to_int_clamped()
+// A rectangle whose color goes by each column's share of the way across, from 0 for the first to 1
+// for the last.
+pub fn Pen.gradient(edit self, area: Area, paint: fn(F32) -> Rgb) {
+  (low, high) = (@nearest_pixels(area.low), @nearest_pixels(area.high))
+  columns = (high.x - low.x).to_int_clamped()
   for column in 0..columns {
-    top = corner + vec2(F32(column), 0.0)
-    @canvas.rectangle(top, top + vec2(1.0, size.y), paint(F32(column) / F32(max(columns - 1, 1))))
+    left = low.x + F32(column)
+    share = F32(column) / F32(max(columns - 1, 1))
+    @canvas.rectangle(vec2(left, low.y), vec2(left + 1.0, high.y), paint(share))
   }
 }
 
