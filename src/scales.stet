@@ -11,6 +11,8 @@ const round_numbers: List<F64> =
   List.filled_by(3 * 312, rank => F64.from_decimal([1, 2, 5][rank % 3], rank / 3 - 4))
 
 fn least_round_from(limit: F64) -> F64 {
+  claim result >= limit
+
   round_numbers.first_where(number => number >= limit) else panic("no wave is that high")
 }
 
@@ -23,12 +25,37 @@ fn as_written(number: F64) -> (Int, Int) {
   number.decimal_digits() else panic("a scene's numbers are finite")
 }
 
+spec fn stays_within(trace: Trace, reach: F64) -> Bool {
+  every height in trace.heights { not (height.abs() > reach) }
+}
+
+// The trace's largest crest or trough, or `least` if that's more.
+fn largest_swing(trace: Trace, least: F64) -> F64 {
+  require least >= 0.0
+
+  claim least <= result and stays_within(trace, result)
+
+  var largest = least
+  for step, height in trace.heights {
+    invariant least <= largest
+    invariant every past in 0..step { not (trace.heights[past].abs() > largest) }
+
+    if height.abs() > largest { largest = height.abs() }
+  }
+
+  largest
+}
+
 fn height_scale(arrival_height: Measure, traces: [Trace]) -> F64 {
+  claim arrival_height <= result
+  claim every trace in traces { stays_within(trace, result) }
+
   var largest: F64 = arrival_height
-  for trace in traces {
-    for height in trace.heights {
-      if height.abs() > largest { largest = height.abs() }
-    }
+  for index, trace in traces {
+    invariant arrival_height <= largest
+    invariant every done in traces[..index] { stays_within(done, largest) }
+
+    largest = largest_swing(trace, least: largest)
   }
 
   least_round_from(largest)
@@ -49,8 +76,12 @@ fn bar_length(cell_size: Measure, cells: Size) -> F64 {
   greatest_round_to(F64.from_decimal(Int(hundredths[0] - '0'), exponent + hundredths.size - 3))
 }
 
-fn shallowest_water(fjord: Fjord) -> F64 {
-  var shallowest = F64.max_value()
+fn shallowest_water(fjord: Fjord) -> Measure {
+  claim every spot: Spot {
+    if fjord.is_water(spot) { result <= fjord.terrain.at(spot).depth() }
+  }
+
+  var shallowest: Measure = 1e9
   for row in 0..fjord.terrain.rows() {
     for column in 0..fjord.terrain.columns {
       cell = fjord.terrain.at(Spot { column, row })
@@ -71,6 +102,20 @@ pub data Scales {
 }
 
 pub fn Scales.new(scene: Scene, survey: Survey) -> Scales {
+  // No crest or trough is off the charts' scale, and nor is the arrival height.
+  claim scene.arrival_height <= result.height
+  claim every trace in survey.traces { stays_within(trace, result.height) }
+
+  // No tick is past the axis's end.
+  claim every tick in result.ticks { tick <= scene.duration }
+
+  // All the water is within the key's depths.
+  claim every spot: Spot {
+    if scene.fjord.is_water(spot) {
+      result.shallowest <= scene.fjord.terrain.at(spot).depth() <= result.deepest
+    }
+  }
+
   fjord = scene.fjord
   Scales {
     height: height_scale(scene.arrival_height, survey.traces),

@@ -147,6 +147,10 @@ pub fn Trace.arrival_by(self, step: Int) -> Int? {
 
 // The highest that the marker has been, up to this step.
 pub fn Trace.highest_by(self, step: Int) -> F64 {
+  // It has been that high already, and no higher.
+  claim any past in 0..=step { identical(@heights[past], result) }
+  claim every past in 0..=step { not (@heights[past] > result) }
+
   @heights[..step + 1].max() else panic("a trace has step 0")
 }
 
