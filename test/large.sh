@@ -18,3 +18,10 @@ awk 'BEGIN {
 grep -Eq '^Open: arrives at 8[0-2]\.' printed
 grep -q '^Walled: no arrival, highest 0 m$' printed
 [ -s frames/frame-0002.ppm ]
+
+# The largest screen changes no arrival, and its frames are whole.
+"$PROGRAM" large.json --out frames --screen 4096x4096 > captioned
+sed '$d' captioned | cmp - printed
+tail -n 1 captioned | grep -q '^Screen: 4096 by 4096, .* every 20 s, bar of 2000 m, depths 40.775 to 40.775 m$'
+[ "$(head -n 2 frames/frame-0002.ppm | tail -n 1)" = "4096 4096" ]
+[ "$(wc -c < frames/frame-0002.ppm)" -eq $((17 + 3 * 4096 * 4096)) ]
