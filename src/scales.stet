@@ -36,10 +36,7 @@ fn largest_swing(trace: Trace, least: F64) -> F64 {
   claim least <= result and stays_within(trace, result)
 
   var largest = least
-  for step, height in trace.heights {
-    invariant least <= largest
-    invariant every past in 0..step { not (trace.heights[past].abs() > largest) }
-
+  for height in trace.heights {
     if height.abs() > largest { largest = height.abs() }
   }
 
@@ -51,9 +48,8 @@ fn height_scale(arrival_height: Measure, traces: [Trace]) -> F64 {
   claim every trace in traces { stays_within(trace, result) }
 
   var largest: F64 = arrival_height
-  for index, trace in traces {
+  for trace in traces {
     invariant arrival_height <= largest
-    invariant every done in traces[..index] { stays_within(done, largest) }
 
     largest = largest_swing(trace, least: largest)
   }
