@@ -1,14 +1,16 @@
 # Notes
 
 ## Open questions about the spec
-- **May two badges overlap on the map?** On a screen no labels may overlap, but a badge also says
-  where its marker is. Here each stays over its own cell, so of two markers that are very close, the
-  later one's badge covers the other.
+- **Should a wide splash reach over land?** The ticket has it cover all the water within its radius,
+  but that would put waves in a sealed lake or behind a spit, against rule 1. Here it covers only the
+  water that's joined to its own cell without leaving the radius, and those cells share its whole
+  volume. So it goes around a rock, or the tip of a spit, only if the way around is within the radius.
 
 ## Rules that must always hold
 1. Waves never cross land, and never enter a sealed lake. A sealed lake has no effect on the waves
    outside it, except that its depth may set the time step. Water doesn't connect at a corner, so a
    diagonal line of land seals a lake. Ice may fall into a lake, and those waves stay in it.
+   All this holds whatever a splash's radius.
 2. The calculation never blows up: the time step is short enough for the deepest water.
 3. A marker's arrival is the first step at which it's above the chosen height. If it never is, it
    has no arrival. A trough isn't an arrival, and nor is exactly reaching the height. An arrival is
@@ -30,15 +32,21 @@
     that the `Screen:` line gives.
 12. On a screen the whole map shows, with square cells, never turned. Nothing is cut off. The title,
     clock, map, charts, axis, bar and key never overlap, and nor do their labels. Only badges and
-    ice are drawn over the map.
+    ice are drawn over the map. Each badge stays over its own cell, even if it then covers another.
 13. On a screen, capitals are at least a ninetieth of the shorter side high. Only a title over 40
     characters, a name over 20 or a number over seven digits may shrink further.
 14. On 1920x1080 and 1080x1920, the map is at least three fifths as wide as it would be with the
     screen to itself.
+15. A splash pushes aside its whole volume, no more and no less, whatever its radius.
+16. A splash with no radius raises only its own cell. A scene of those prints and draws exactly what
+    it did before splashes had a radius.
 
 ## Other rules that a user would notice
 - Sizes, depths, volumes, periods, the duration and the arrival height must be from 0.001 to a
-  billion. A splash's time may also be 0. A splash after the scene's end never happens.
+  billion. A splash's time and radius are from 0 to a billion. A splash after the scene's end never
+  happens.
+- A tie with a splash's radius goes by the decimals in the scene: with cells of 0.1 m, a radius of
+  0.3 m reaches the third cell.
 - A scene is refused if it has an unknown field, rows of unequal width or no water. It may have no
   splashes or no markers.
 - The time step lets a wave cross 0.65 of a cell in the deepest water, even if that's in a lake. The
