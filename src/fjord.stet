@@ -5,6 +5,11 @@ import ./grid { Grid, Spot }
 // arithmetic clear of overflow and of division by zero.
 pub type Measure = F64 where 0.001 <= it <= 1e9, "must be from 0.001 to 1000000000"
 
+// The digits that the designer wrote, and their power of ten.
+pub fn as_written(number: F64) -> (Int, Int) {
+  number.decimal_digits() else panic("a scene's numbers are finite")
+}
+
 // Rock and glacier are both land. Depths are in meters.
 pub type Terrain = rock | glacier | water(depth: Measure) | sea(depth: Measure)
 

@@ -1,6 +1,6 @@
 // Chooses the scales that every frame of a scene shares. A round number is 1, 2 or 5 times a power
 // of ten.
-import ./fjord { Fjord, Measure }
+import ./fjord { Fjord, Measure, as_written }
 import ./grid { Spot }
 import ./scene { Scene }
 import ./simulation { Survey, Trace }
@@ -18,11 +18,6 @@ fn least_round_from(limit: F64) -> F64 {
 
 fn greatest_round_to(limit: F64) -> F64 {
   round_numbers.last_where(number => number <= limit) else panic("no map is that small")
-}
-
-// The digits that the designer wrote, and their power of ten.
-fn as_written(number: F64) -> (Int, Int) {
-  number.decimal_digits() else panic("a scene's numbers are finite")
 }
 
 spec fn stays_within(trace: Trace, reach: F64) -> Bool {

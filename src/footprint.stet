@@ -1,0 +1,42 @@
+// Finds a splash's footprint: the cells of water that share its volume.
+import big { Integer }
+import ./fjord { Fjord, Measure, as_written }
+import ./grid { Spot }
+
+pub type Radius = F64 where 0.0 <= it <= 1e9, "must be from 0 to 1000000000"
+
+// The square of the radius in cells, rounded down. It's worked out in decimal so that a tie is
+// exact, since 0.3 / 0.1 is just under 3 in binary.
+fn squared_reach(radius: Radius, cell_size: Measure) -> i128 {
+  (radius_digits, radius_exponent) = as_written(radius)
+  (cell_digits, cell_exponent) = as_written(cell_size)
+  (ten, least_exponent) = (Integer.from_int(10), min(radius_exponent, cell_exponent))
+  whole_radius = ten.pow(radius_exponent - least_exponent).mul_int(radius_digits)
+  whole_cell = ten.pow(cell_exponent - least_exponent).mul_int(cell_digits)
+  division = whole_radius.pow(2).div_rem_floor(whole_cell.pow(2)) else panic("a cell has a width")
+  division.quotient.to_i128() else panic("a radius is at most a trillion cells")
+}
+
+// In cells, from center to center.
+fn squared_distance(from: Spot, to: Spot) -> i128 {
+  (across, down) = (i128(to.column - from.column), i128(to.row - from.row))
+  across * across + down * down
+}
+
+// The water that's joined to the center without leaving the radius. The rest of the circle is left
+// out, or a splash would reach over a spit of land, or into a sealed lake.
+pub fn covered_cells(fjord: Fjord, center: Spot, radius: Radius) -> List<Spot> {
+  require fjord.is_water(center)
+
+  reach = squared_reach(radius, fjord.cell_size)
+  var covered = Set.of([center]), explored = 0
+  while explored < covered.size {
+    for next in covered.key_at(explored).neighbors() {
+      if fjord.is_water(next) and squared_distance(center, next) <= reach { covered.add(next) }
+    }
+
+    explored += 1
+  }
+
+  covered.into_list()
+}
