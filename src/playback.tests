@@ -65,6 +65,7 @@ test "each frame is just as it would be without the ice that has yet to fall" (d
   ice = draft.falls.map(fall => scene.Splash {
     ..splash_at(spot(fall.place.column, fall.place.row), [0.1, 0.3, 0.5, 0.6, 0.8][fall.lateness]),
     period: F64(1 + fall.size),
+    radius: fall.radius(),
   })
 
   for index, snapshot in snapshots_of(timed_scene_of(draft.lines(), ice, [], 1)) {

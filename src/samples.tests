@@ -1,6 +1,7 @@
 // Maps and scenes for the tests of several modules.
 import json
 import ./fjord { Fjord, Measure }
+import ./footprint { Radius }
 import ./grid { Spot }
 import ./scene { Marker, Scene, Splash }
 
@@ -67,9 +68,11 @@ pub table Cell | symbol: Str {
 
 pub type Choice = Int where 0 <= it < 5
 pub data Place { column: Choice, row: Choice }
-pub data Fall { place: Place, lateness: Choice, size: Choice }
+pub data Fall { place: Place, lateness: Choice, size: Choice, spread: Choice }
 pub type Falls = List<Fall> where it.size <= 4
 pub type Places = List<Place> where it.size <= 3
+
+pub fn Fall.radius(self) -> Radius { [0.0, 10.0, 15.0, 30.0, 1e9][@spread] }
 
 // What a test generates to get a scene of 5 by 5 cells. Its splashes are in any order, and may
 // share a time or a cell, or come after the end.
@@ -93,6 +96,7 @@ pub fn Draft.scene(self) -> Scene {
     time: 1.3 * F64(fall.lateness),
     volume: 10.0 * F64(1 + fall.size),
     period: F64(2 + fall.size),
+    radius: fall.radius(),
   })
 
   markers = @markers.map(place => spot(place.column, place.row))

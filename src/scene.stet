@@ -1,18 +1,20 @@
 // Reads the designer's scene file, and checks that its parts fit together.
 import json { Json }
 import ./fjord { Fjord, Measure, Mistake }
+import ./footprint { Radius, covered_cells }
 import ./grid { Spot }
 
 type Instant = F64 where 0.0 <= it <= 1e9, "must be from 0 to 1000000000"
 pub type FrameCount = Int where it >= 1, "must be at least 1"
 
-// A block of ice that falls into one cell, and then bobs there for a while.
+// A block of ice that falls into the water around one cell, and then bobs there for a while.
 pub data Splash is Json {
   column: Int,
   row: Int,
-  time: Instant,    // in seconds from the start
-  volume: Measure,  // the cubic meters of water that it pushes aside
-  period: Measure,  // the seconds from one bob to the next
+  time: Instant,         // in seconds from the start
+  volume: Measure,       // the cubic meters of water that it pushes aside
+  period: Measure,       // the seconds from one bob to the next
+  radius: Radius = 0.0,  // in meters, from the center of its own cell
 }
 
 pub fn Splash.spot(self) -> Spot { Spot { column: @column, row: @row } }
@@ -40,6 +42,7 @@ pub type Scene {
   pub readonly arrival_height: Measure,  // in meters above the calm level
   pub readonly fjord: Fjord,
   pub readonly splashes: List<Splash>,
+  pub readonly footprints: List<List<Spot>>,  // the cells that each of the splashes covers
   pub readonly markers: List<Marker>,
 }
   claim every splash in @splashes { @fjord.is_water(splash.spot()) }
@@ -50,6 +53,7 @@ pub fn Scene.parse(text: Str) -> Scene {
   fjord = Fjord.parse(file.cell_size, file.depths, file.map)
   for index, splash in file.splashes { check_afloat(fjord, splash.spot(), "splashes[{index}]") }
   for index, marker in file.markers { check_afloat(fjord, marker.spot(), "markers[{index}]") }
+  footprints = file.splashes.map(splash => covered_cells(fjord, splash.spot(), splash.radius))
   Scene {
     title: file.title,
     duration: file.duration,
@@ -57,6 +61,7 @@ pub fn Scene.parse(text: Str) -> Scene {
     arrival_height: file.arrival_height,
     fjord,
     splashes: file.splashes,
+    footprints,
     markers: file.markers,
   }
 }

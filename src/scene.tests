@@ -34,6 +34,22 @@ test "a number that's out of range, a misspelled name or bad JSON is refused" {
     == "must be JSON, but has a syntax error at line 2, column 48"
 }
 
+test "a radius is from 0 to a billion, and is 0 if it's left out" {
+  expect Scene.parse(cove).splashes[0].radius == 0.0
+  for radius in [0.0, 0.0001, 1e9] {
+    scene = Scene.parse(cove.replace(`"time"`, "\"radius\": {radius}, \"time\""))
+    expect scene.splashes[0].radius == radius
+  }
+
+  for radius in ["-0.0001", "1000000000.1"] {
+    expect mistake_after(`"time"`, "\"radius\": {radius}, \"time\"")
+      == `"splashes[0].radius": must be from 0 to 1000000000`
+  }
+
+  expect mistake_after(`"time"`, `"radius": 1e999, "time"`)
+    == `"splashes[0].radius": is out of range`
+}
+
 test "a damaged scene is read or refused, and never panics" (position: u16, new_byte: u8?) {
   var bytes = copy cove.bytes
   index = Int(position) % bytes.size

@@ -31,17 +31,14 @@ spec fn is_before_any_ice(scene: Scene, step: Int, time_step: F64) -> Bool {
   every splash in scene.splashes { F64(step) * time_step <= splash.time }
 }
 
-// Adds what each block pushed aside during the step that the water has just taken. A splash only
-// ever raises its own cell, so it can't reach over a spit of land, however large it is.
-fn drop_ice(edit water: Waves, cell_size: F64, ice: [Splash]) {
+// Adds what a block pushed aside during the step that the water has just taken, in equal shares.
+fn drop_ice(edit water: Waves, cell_size: F64, splash: Splash, footprint: [Spot]) {
   start = F64(water.step - 1) * water.time_step
   end = F64(water.step) * water.time_step
-  for splash in ice {
-    water.raise(
-      splash.spot(),
-      (displaced_by(splash, end) - displaced_by(splash, start)) / (cell_size * cell_size),
-    )
-  }
+  volume = displaced_by(splash, end) - displaced_by(splash, start)
+  if volume == 0.0 { return }  // A wide block that has settled would slow every later step.
+  meters = volume / (cell_size * cell_size * F64(footprint.size))
+  for spot in footprint { water.raise(spot, meters) }
 }
 
 // Moves the scene on by one step. Ice that falls at `cutoff` or later is left out.
@@ -67,8 +64,11 @@ pub fn advance(edit water: Waves, scene: Scene, cutoff: F64 = F64.max_value()) {
 
   water.advance()
   end = F64(water.step) * water.time_step
-  fallen = scene.splashes.filter(splash => splash.time < end and splash.time < cutoff)
-  drop_ice(edit water, scene.fjord.cell_size, fallen)
+  for index, splash in scene.splashes {
+    if splash.time < end and splash.time < cutoff {
+      drop_ice(edit water, scene.fjord.cell_size, splash, scene.footprints[index])
+    }
+  }
 }
 
 // `advance` in a form that a claim can call. To a proof, it's none if `advance` doesn't return.

@@ -99,6 +99,46 @@ test "the waves of several splashes are the sum of those that each makes alone" 
   })
 }
 
+test "on any map without sea, the water gains just the volume of the ice, whatever its radius" (
+  draft: Draft,
+) {
+  ice = draft.scene().splashes
+  scene = timed_scene_of(draft.lines().map(line => line.replace("~", ".")), ice, [], 30)
+  var volume = 0.0
+  heights_after(scene, 80).for_each((_, height) => volume += height * 100.0)
+  expect volume.is_near(ice.sum(splash => F64(splash.volume)), 1e-9)
+}
+
+test "a wide splash raises its cells together by equal shares, in deep water, shallows or sea" {
+  lines: List<Text> = ["s.~~", "s#~~"]
+  block = splash_at(spot(1, 0), 0.0)
+  whole = heights_after(timed_scene_of(lines, [block], [], 10), 1).at(spot(1, 0))
+  wide = timed_scene_of(lines, [Splash { ..block, radius: 10.0 }], [], 10)
+  expect whole > 0.001
+  heights_after(wide, 1).for_each((at, height) => {
+    expect if at.row == 0 and at.column < 3 {
+      height.is_near(whole / 3.0, 1e-15)
+    } else {
+      height == 0.0
+    }
+  })
+}
+
+test "a lake within a splash's radius takes no share, and might as well be rock" {
+  block = Splash { ..splash_at(spot(2, 0), 1.0), radius: each(20.0, 1e9) }
+  expect heights_after(timed_scene_of(["...#..", "..#..."], [block], [], 10), 30)
+    == heights_after(timed_scene_of(["...###", "..####"], [block], [], 10), 30)
+}
+
+test "a wide splash's waves have to go around a spit" {
+  lines = List.filled_by(21, row => ".{if row < 20 { "#" } else { "." }}.")
+  block = Splash { ..splash_at(spot(0, 0), 0.0), radius: 30.0 }
+  [time] = arrival_times(timed_scene_of(lines, [block], [spot(2, 0)], 30)) else panic("one marker")
+
+  // From the splash's rim, the way that hugs the spit's tip is 160 + 10 + 195 m, at 20 m/s.
+  expect 18.25 < time < 18.25 + 2.0
+}
+
 test "a scene that's wider and slower by the same factor has the same waves" {
   factor = each(0.125, 30.0)
   scaled = survey(
