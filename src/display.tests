@@ -270,6 +270,16 @@ test "every block of ice shows over its own cell from its own time, in any order
   })
 }
 
+test "a wide splash is drawn as the same block of ice, with the same mark on the axis" {
+  block = splash_at(spot(1, 0), 1.0)
+  wide = scene.Splash { ..block, radius: 20.0 }
+  [plain, spread] = [block, wide].map(
+    splash => timed_scene_of(["...."], [splash], [spot(3, 0)], 10)
+  ) else panic("two scenes")
+  survey = simulation.survey(plain)
+  expect picture(spread, survey, 5).ppm() == picture(plain, survey, 5).ppm()
+}
+
 test "a marker has the same number on the map and on its chart, counting from 1" {
   frame = frame_of_three_floats(0)
   for index, (number, column) in [("1", 9), ("2", 2), ("3", 20)] {

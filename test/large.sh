@@ -25,3 +25,10 @@ sed '$d' captioned | cmp - printed
 tail -n 1 captioned | grep -q '^Screen: 4096 by 4096, .* every 20 s, bar of 2000 m, depths 40.775 to 40.775 m$'
 [ "$(head -n 2 frames/frame-0002.ppm | tail -n 1)" = "4096 4096" ]
 [ "$(wc -c < frames/frame-0002.ppm)" -eq $((17 + 3 * 4096 * 4096)) ]
+
+# The largest radius shares the ice among all 499,000 cells on its own side of the wall. It settles
+# at 1 m there, and its highest bob overshoots that by half.
+sed 's/"volume": 50000/"volume": 49900000, "radius": 1000000000/' large.json > wide.json
+"$PROGRAM" wide.json > printed
+grep -q '^Open: arrives at 3\.25 s (step 10), highest 1\.51 m$' printed
+grep -q '^Walled: no arrival, highest 0 m$' printed
