@@ -38,5 +38,6 @@ pub fn covered_cells(fjord: Fjord, center: Spot, radius: Radius) -> List<Spot> {
     explored += 1
   }
 
-  covered.into_list()
+  // In reading order, the widest splashes play twice as fast.
+  covered.into_list().sorted_by(spot => (spot.row, spot.column))
 }
