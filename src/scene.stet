@@ -1,7 +1,7 @@
 // Reads the designer's scene file, and checks that its parts fit together.
 import json { Json }
 import ./fjord { Fjord, Measure, Mistake }
-import ./footprint { Radius, covered_cells }
+import ./footprint { Radius, covered_cells, crosses_no_land }
 import ./grid { Spot }
 
 type Instant = F64 where 0.0 <= it <= 1e9, "must be from 0 to 1000000000"
@@ -47,6 +47,9 @@ pub type Scene {
 }
   claim every splash in @splashes { @fjord.is_water(splash.spot()) }
   claim every marker in @markers { @fjord.is_water(marker.spot()) }
+  claim @footprints.size == @splashes.size and every index, splash in @splashes {
+    crosses_no_land(@fjord, splash.spot(), @footprints[index])
+  }
 
 pub fn Scene.parse(text: Str) -> Scene {
   file = json.decode_strict<SceneFile>(text) catch e { fail Mistake { message: "{e}" } }

@@ -31,14 +31,36 @@ spec fn is_before_any_ice(scene: Scene, step: Int, time_step: F64) -> Bool {
   every splash in scene.splashes { F64(step) * time_step <= splash.time }
 }
 
-// Adds what a block pushed aside during the step that the water has just taken, in equal shares.
-fn drop_ice(edit water: Waves, cell_size: F64, splash: Splash, footprint: [Spot]) {
+// The indexes of the splashes that come before both times.
+fn fallen_before(ice: [Splash], end: F64, cutoff: F64) -> List<Int> {
+  claim result
+    == range_list(0, ice.size).filter(index => ice[index].time < end and ice[index].time < cutoff)
+
+  var fallen = List<Int>()
+  for index, splash in ice {
+    invariant fallen
+      == range_list(0, index).filter(done => ice[done].time < end and ice[done].time < cutoff)
+
+    if splash.time < end and splash.time < cutoff { fallen.push(index) }
+  }
+
+  fallen
+}
+
+// Adds what each block pushed aside during the step that the water has just taken, in equal shares
+// over its footprint. `fallen` has the indexes of their splashes.
+fn drop_ice(edit water: Waves, scene: Scene, fallen: [Int]) {
   start = F64(water.step - 1) * water.time_step
   end = F64(water.step) * water.time_step
-  volume = displaced_by(splash, end) - displaced_by(splash, start)
-  if volume == 0.0 { return }  // A wide block that has settled would slow every later step.
-  meters = volume / (cell_size * cell_size * F64(footprint.size))
-  for spot in footprint { water.raise(spot, meters) }
+  cell_area = scene.fjord.cell_size * scene.fjord.cell_size
+  for index in fallen {
+    splash = scene.splashes[index]
+    volume = displaced_by(splash, end) - displaced_by(splash, start)
+    if volume == 0.0 { continue }  // A wide block that has settled would slow every later step.
+    footprint = scene.footprints[index]
+    meters = volume / (cell_area * F64(footprint.size))
+    for spot in footprint { water.raise(spot, meters) }
+  }
 }
 
 // Moves the scene on by one step. Ice that falls at `cutoff` or later is left out.
@@ -64,11 +86,7 @@ pub fn advance(edit water: Waves, scene: Scene, cutoff: F64 = F64.max_value()) {
 
   water.advance()
   end = F64(water.step) * water.time_step
-  for index, splash in scene.splashes {
-    if splash.time < end and splash.time < cutoff {
-      drop_ice(edit water, scene.fjord.cell_size, splash, scene.footprints[index])
-    }
-  }
+  drop_ice(edit water, scene, fallen_before(scene.splashes, end, cutoff))
 }
 
 // `advance` in a form that a claim can call. To a proof, it's none if `advance` doesn't return.
@@ -85,6 +103,15 @@ pub proof fn cutoff_only_leaves_out_ice(water: Waves, scene: Scene, cutoff: F64)
   }
 
   claim identical(advanced(water, scene, cutoff), advanced(water, scene))
+
+  spec end = F64(water.step + 1) * water.time_step
+  spec ice = scene.splashes
+  filter_same(
+    range_list(0, ice.size),
+    index => ice[index].time < end and ice[index].time < cutoff,
+    index => ice[index].time < end and ice[index].time < F64.max_value(),
+  )
+  prove fallen_before(ice, end, cutoff) == fallen_before(ice, end, F64.max_value())
 }
 
 fn calm_water(scene: Scene) -> Waves? { Waves.calm(scene.fjord) }
