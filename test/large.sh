@@ -26,9 +26,10 @@ tail -n 1 captioned | grep -q '^Screen: 4096 by 4096, .* every 20 s, bar of 2000
 [ "$(head -n 2 frames/frame-0002.ppm | tail -n 1)" = "4096 4096" ]
 [ "$(wc -c < frames/frame-0002.ppm)" -eq $((17 + 3 * 4096 * 4096)) ]
 
-# The largest radius shares the ice among all 499,000 cells on its own side of the wall. It settles
-# at 1 m there, and its highest bob overshoots that by half.
-sed 's/"volume": 50000/"volume": 49900000, "radius": 1000000000/' large.json > wide.json
+# The largest radius shares the ice among all 499,000 cells on its own side of the wall. That's 1 m
+# for each, and the highest bob, at 12 s, overshoots it by half.
+sed -e 's/"volume": 50000/"volume": 49900000, "radius": 1000000000/' \
+  -e 's/"duration": 100/"duration": 15/' large.json > wide.json
 "$PROGRAM" wide.json > printed
 grep -q '^Open: arrives at 3\.25 s (step 10), highest 1\.51 m$' printed
 grep -q '^Walled: no arrival, highest 0 m$' printed
