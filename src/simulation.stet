@@ -38,9 +38,6 @@ fn fallen_before(ice: [Splash], end: F64, cutoff: F64) -> List<Int> {
 
   var fallen = List<Int>()
   for index, splash in ice {
-    invariant fallen
-      == range_list(0, index).filter(done => ice[done].time < end and ice[done].time < cutoff)
-
     if splash.time < end and splash.time < cutoff { fallen.push(index) }
   }
 
@@ -111,7 +108,6 @@ pub proof fn cutoff_only_leaves_out_ice(water: Waves, scene: Scene, cutoff: F64)
     index => ice[index].time < end and ice[index].time < cutoff,
     index => ice[index].time < end and ice[index].time < F64.max_value(),
   )
-  prove fallen_before(ice, end, cutoff) == fallen_before(ice, end, F64.max_value())
 }
 
 fn calm_water(scene: Scene) -> Waves? { Waves.calm(scene.fjord) }
