@@ -55,3 +55,46 @@ None of these gets a warning.
    isn't drawn at the default width, though it stops the waves. One down column 1501 is drawn.
 7. **Two runs at once into one folder both exit with 0, and leave one mixed film.** Mine had 100
    frames of one scene, and then 32 of the other.
+
+## 2027-01-08, at 810c616
+
+No new bug was found. The code hasn't changed since the review above, so its bug and gaps still stand.
+
+### Tried, on the built program
+- The model against itself and against physics: slanting channels, waves that meet the sea head on,
+  a much deeper lake, and the example on finer grids. In 200 random scenes, no answer changed when a
+  splash and a marker swapped places, or when a wide splash was split into two halves.
+- Pixels: no wave showed beyond a diagonal wall, at 0.7 to 9.6 pixels to a cell. A frame was the same
+  on one core, and in a film with three times the frames. By eye, I checked the letters and signs,
+  water that touches at a corner, 12 markers, badges at each edge and small frames.
+- About 30 command lines, with options reordered or repeated, and odd folders for `--out`. About 30
+  scene files, with a byte order mark, UTF-16, repeated depths, odd numbers and control characters.
+- Scenes of an hour or more, 10,001 frames, 200 wide splashes on a million cells, and a failed save.
+
+### For the owner to decide
+The cells are 10 m wide and 40 m deep, places are (column, row), and the arrival height is 0.05 m,
+except in the example. The first five exit with 0 and get no warning.
+
+1. **Waves are late in a narrow channel that runs at a slant.** Make row `r` water in just columns
+   `r` to `r + 2`, which is 21 m wide, and drop 1,200 m³ at (21, 20) at 0 s with a period of 16 s. A
+   marker at (162, 161), 1,994 m away, arrives at 125.3 s. Along a straight channel 20 m wide, 1,990 m
+   takes 103.0 s. With seven cells to a row the slant takes 112.2 s, and with two it takes 144.1 s.
+2. **The example's heights depend on its grid.** Split each of its cells into 5 by 5 cells of 4 m.
+   The cove's highest goes from 1.85 m to 1.46 m, and the buoy's from 0.183 m to 0.300 m. A split into
+   3 by 3 gives 1.43 m and 0.291 m. The arrivals move by 2.3 s at most.
+3. **Without `--screen`, a badge at the map's side is cut off.** On 240 by 60 cells at the default
+   width, a marker at (239, 10) loses nearly half its badge and part of its number. Ice in column 0 is
+   cut too. NOTES.md promises that nothing is cut off only on a screen.
+4. **A map whose water is all `~` swallows its waves,** and `~` is an easy choice for water. With all
+   the example's water as `~`, no marker has an arrival. Such a scene also gets slow once it's calm.
+   On 400 by 400 cells, with 4,000 m³ in the middle and a period of 8 s, a duration of 3,600 s takes
+   114 s to run, against 11 s with `.`. Maps with some other water beside the sea weren't slow.
+5. **On a map of only a few rows, even a wide sea echoes waves that meet it head on.** Take one row of
+   100 `.` and 100 `~`, and 400 m³ at (0, 0) with a period of 8 s. A marker at (96, 0) reaches 1.36 m.
+   With a row of rock on each side it's 1.09 m, as it is if the water goes on.
+6. **A save that fails leaves no film.** I saved the example's 275 frames, and ran it again with files
+   limited to less than a frame. It exits with 3, and the folder is empty. README.md does say that
+   old frames are removed.
+7. **A scene that's a link is refused if `--out` is the link's own folder.** With `scene.json` a link
+   to a file elsewhere, `scene.json --out .` exits with 2 and "access is denied", after advice about
+   package.stet. With `--out film` it plays.
