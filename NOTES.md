@@ -1,10 +1,7 @@
 # Notes
 
 ## Open questions about the spec
-- **Should a wide splash reach over land?** The ticket has it cover all the water within its radius,
-  but that would put waves in a sealed lake or behind a spit, against rule 1. Here it covers only the
-  water that's joined to its own cell without leaving the radius, and those cells share its whole
-  volume. So it goes around a rock, or the tip of a spit, only if the way around is within the radius.
+None.
 
 ## Rules that must always hold
 1. Waves never cross land, and never enter a sealed lake. A sealed lake has no effect on the waves
@@ -45,6 +42,7 @@
 - Sizes, depths, volumes, periods, the duration and the arrival height must be from 0.001 to a
   billion. A splash's time and radius are from 0 to a billion. A splash after the scene's end never
   happens.
+- A wide splash goes around a rock, or the tip of a spit, only if the way around is within its radius.
 - A tie with a splash's radius goes by the decimals in the scene: with cells of 0.1 m, a radius of
   0.3 m reaches the third cell.
 - A scene is refused if it has an unknown field, rows of unequal width or no water. It may have no
