@@ -552,3 +552,37 @@ test "a negative radius is refused, and so is a splash on land whose radius reac
     }
   })
 }
+
+fn too_quick(index: Int, period: Str) -> Text {
+  "ripples: warning: splashes[{index}]: too quick for the grid, use a period of {period} s or more\n"
+}
+
+test "a splash is judged by the shallowest marker in its water, and not by one in a tarn"
+    with scenarios {
+  scene = """
+    \{
+      "cell_size": 10, "duration": 20, "frames": 2, "arrival_height": 0.05,
+      "splashes": [
+        \{"column": 1, "row": 0, "time": 0, "volume": 400, "period": 8},
+        \{"column": 2, "row": 1, "time": 5, "volume": 400, "period": 10.1}
+      ],
+      "markers": [
+        \{"name": "Buoy", "column": 8, "row": 1},
+        \{"name": "Pier", "column": 16, "row": 0},
+        \{"name": "Tarn", "column": 4, "row": 3}
+      ],
+      "depths": \{".": 40, "s": 10, "t": 4},
+      "map": ["..............ssss", "..............ssss", "##################", "###tttt###########"]
+    }
+    """
+  stdout = """
+    Time step: 0.328 s
+    Buoy: arrives at 5.25 s (step 16), highest 0.709 m
+    Pier: arrives at 10.5 s (step 32), highest 0.546 m
+    Tarn: no arrival, highest 0 m
+
+    """
+  with_tool(() => {
+    expect play(scene) == CommandResult { stdout, stderr: too_quick(0, "10.10") }
+  })
+}
