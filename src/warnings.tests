@@ -1,6 +1,6 @@
 import json
 import ./fjord { Measure }
-import ./samples { Cell, scene_of, splash_at, spot, timed_scene_of }
+import ./samples { Cell, Draft, scene_of, splash_at, spot, timed_scene_of }
 import ./scene { Marker }
 
 fn about_names(title: Text, names: [Text]) -> List<Text> {
@@ -144,11 +144,11 @@ test "each stretch gets one warning, at its first cell, and a corner joins none"
   expect about_map(lines) == [too_thin(1, 1), too_thin(3, 1), too_thin(1, 3), too_thin(6, 3)]
 }
 
-// The cells that are at most this many steps by sea from any of `start`.
-fn reached_by_sea(start: [Spot], sea: [Spot], steps: Int) -> List<Spot> {
+// The cells that are at most this many steps from any of `start`, going only over `water`.
+fn reached_over(start: [Spot], water: [Spot], steps: Int) -> List<Spot> {
   var reached = copy start
   for _ in 0..steps {
-    next = sea.filter(
+    next = water.filter(
       cell => not reached.has(cell)
         and reached.any(
           other => (cell.column - other.column).abs() + (cell.row - other.row).abs() == 1
@@ -171,11 +171,11 @@ fn model_of_map(lines: [Text]) -> List<Text> {
     }
   }
 
-  near = reached_by_sea(other_water, sea, 15)
+  near = reached_over(other_water, sea, 15)
   var seen = List<Spot>(), expected = List<Text>()
   for first in sea {
     if seen.has(first) { continue }
-    stretch = reached_by_sea([first], sea, sea.size)
+    stretch = reached_over([first], sea, sea.size)
     is_inland =
       stretch.all(cell => 0 < cell.column < lines[0].size - 1 and 0 < cell.row < lines.size - 1)
     if is_inland and stretch.all(cell => near.has(cell)) {
@@ -204,4 +204,38 @@ test "the thin seas are those that a slow model finds" (
   lines[0] = ".{lines[0][1..]}"  // A map has to have some water.
   if is_walled { lines = walled(lines) }
   expect about_map(lines) == model_of_map(lines)
+}
+
+// The splash's own cell, and those of the markers that a boat could reach from it.
+fn cells_that_count(scene: Scene, splash: Splash) -> List<Spot> {
+  var water = List<Spot>()
+  scene.fjord.terrain.for_each((at, cell) => if cell.is_water() { water.push(at) })
+  reached = reached_over([splash.spot()], water, water.size)
+  scene.markers.map(marker => marker.spot()).filter(at => reached.has(at)) + [splash.spot()]
+}
+
+test "a splash is too quick just when its waves are under ten cells at it or at a marker they reach" (
+  draft: Draft,
+  has_wall: Bool,
+) {
+  // A wall down the middle seals more markers off. It has gaps only for splashes and markers.
+  var parted = copy draft
+  if has_wall {
+    for row in 0..5 { parted.cells[5 * row + 2] = :rock }
+  }
+
+  (lines, scene) = (parted.lines(), parted.scene())
+  markers = scene.markers.map(marker => marker.spot())
+  var expected = List<Text>(), slowed = List<Splash>()
+  for index, splash in scene.splashes {
+    // Ten cells take 5 s in the deep water and the sea, and 10 s in the shallows.
+    has_shallows = cells_that_count(scene, splash).any(at => lines[at.row][at.column] == 's')
+    least = if has_shallows { 10.0 } else { 5.0 }
+    if splash.period < least { expected.push(too_quick(index, least.to_fixed(2))) }
+    slowed.push(Splash { ..splash, period: least })
+  }
+
+  expect about(scene).filter(line => line.contains("too quick")) == expected
+  expect not about(timed_scene_of(lines, slowed, markers, 1))
+    .any(line => line.contains("too quick"))
 }
