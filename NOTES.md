@@ -22,7 +22,8 @@ None.
 8. A title or a name is warned of exactly when it's drawn with a box.
 9. Using the period that a warning gives ends that warning. The exception is a period of over a
    billion seconds, as with cells some 10,000 km wide: the warning still gives it, though a scene
-   that uses it is refused.
+   that uses it is refused. A marker in a sealed lake never affects the warning for a splash outside
+   it.
 10. The scales tell the truth, to a pixel: equal heights are drawn equal on every chart, no trace
     leaves its chart, and the bar and the ticks measure what they say.
 11. A screen never changes an arrival, a height or a warning. Each frame has the size and the scales
@@ -70,8 +71,9 @@ None.
   written as an accent of its own, U+0338, is left off.
 - Warnings come before the scene plays: the title, the markers in order, the splashes in order, and
   then the thin seas by their first cells, reading row by row.
-- A splash that's too quick is warned of even if it falls after the scene's end. Waves of exactly ten
-  cells aren't too quick.
+- A splash that's too quick is warned of even if it falls after the scene's end. A marker that water
+  joins to it counts even if the waves don't get there in time. Waves of exactly ten cells aren't
+  too quick.
 - On a map with more cells than the frame has pixels, a thin strip of land may not show, though it
   still stops the waves.
 - The hills and the ice are decoration, and don't affect the waves.

@@ -129,6 +129,10 @@ fn play(scene: Str, options: Str = "") -> CommandResult {
 
 const filming = "--out film --width 320"
 
+fn too_quick(index: Int, period: Str) -> Text {
+  "ripples: warning: splashes[{index}]: too quick for the grid, use a period of {period} s or more\n"
+}
+
 test "real names get no warning, and one with a box does, with or without frames" with scenarios {
   (first, second, stderr) = each(
     ("Porsáŋgu", "Buoy #2", ""),
@@ -176,7 +180,7 @@ test "a splash that's too quick gets a warning, until it has the period that's g
   })
 }
 
-test "a later splash in the shallows gets a warning, where a deep one like it doesn't"
+test "a splash in the shallows gets a warning, and so does a deep one with a marker there"
     with scenarios {
   scene = channel
     .replace("######################", "####################")
@@ -185,7 +189,7 @@ test "a later splash in the shallows gets a warning, where a deep one like it do
   with_tool(() => {
     expect play(scene) == CommandResult {
       stdout: "Time step: 0.328 s\nBuoy: arrives at 7.55 s (step 23), highest 2.32 m\n",
-      stderr: "ripples: warning: splashes[1]: too quick for the grid, use a period of 10.10 s or more\n",
+      stderr: too_quick(0, "10.10") + too_quick(1, "10.10"),
     }
   })
 }
@@ -357,13 +361,16 @@ const long_channel_summary = """
 
   """
 
+// The seventh float is in the shallows. The tarn is shallower still, but it's sealed off.
+const long_channel_warnings = too_quick(0, "11.29") + too_quick(1, "11.29")
+
 test "a screen holds twelve markers" with scenarios {
   set_time_limit(120s)
   caption =
     "Screen: 1080 by 1920, heights to 10 m, ticks every 10 s, bar of 100 m, depths 2.25 to 60 m\n"
   with_tool(() => {
     expect play(long_channel(false), "--screen 1080x1920 --out film")
-      == CommandResult { stdout: long_channel_summary + caption }
+      == CommandResult { stdout: long_channel_summary + caption, stderr: long_channel_warnings }
     expect saved_frames(2).all(frame => frame.starts_with("P6\n1080 1920\n"))
   })
 }
@@ -371,8 +378,11 @@ test "a screen holds twelve markers" with scenarios {
 test "thirteen markers are refused on a screen, with no warning, and old frames are left alone"
     with scenarios {
   with_tool(() => {
-    expect play(long_channel(true), "--out film")
-      == CommandResult { stdout: long_channel_summary + "Tarn: no arrival, highest 0 m\n" }
+    expect play(long_channel(true), "--out film") == CommandResult {
+      stdout: long_channel_summary + "Tarn: no arrival, highest 0 m\n",
+      stderr: long_channel_warnings,
+    }
+
     frames = saved_frames(2)
     for scene in [long_channel(true), long_channel(true).replace("Tarn", "ж")] {
       for options in ["--screen 1920x1080 --out film", "--screen 1920x1080"] {
@@ -491,7 +501,7 @@ test "the glacier and what's off the map take no share of a splash" with scenari
   })
 }
 
-test "wide splashes add up where they overlap, and each is warned of by its own cell alone"
+test "wide splashes add up where they overlap, and the shallows that they cover get no warning"
     with scenarios {
   scene = scene_with(
     [
@@ -551,10 +561,6 @@ test "a negative radius is refused, and so is a splash on land whose radius reac
       stderr: "ripples: splashes[0]: column 1, row 3 is on land\n",
     }
   })
-}
-
-fn too_quick(index: Int, period: Str) -> Text {
-  "ripples: warning: splashes[{index}]: too quick for the grid, use a period of {period} s or more\n"
 }
 
 test "a splash is judged by the shallowest marker in its water, and not by one in a tarn"

@@ -1,6 +1,6 @@
 // Finds what would mislead visitors, in a scene that can still be played.
 import ./fjord { Fjord, Measure }
-import ./grid { Spot }
+import ./grid { Grid, Spot }
 import ./lettering
 import ./scene { Scene, Splash }
 import ./waves
@@ -37,8 +37,22 @@ pub proof fn better_period_ends_warning(period: F64, cell_size: Measure, depth: 
   }
 }
 
-fn splash_warning(label: Str, splash: Splash, fjord: Fjord) -> Text? {
-  depth = fjord.terrain.at(splash.spot()).depth()
+// For each cell, the least depth at any marker that water joins to it. It's infinite if there's
+// none.
+fn least_marker_depths(scene: Scene) -> Grid<F64> {
+  terrain = scene.fjord.terrain
+  var depths = terrain.map((_, _) => F64.infinity())
+  for marker in scene.markers { depths.set(marker.spot(), terrain.at(marker.spot()).depth()) }
+  for water in terrain.regions(cell => cell.is_water()) {
+    least = water.map(spot => depths.at(spot)).min() else panic("a region has a cell")
+    for spot in water { depths.set(spot, least) }
+  }
+
+  depths
+}
+
+fn period_warning(label: Str, splash: Splash, fjord: Fjord, marker_depths: Grid<F64>) -> Text? {
+  depth = min(fjord.terrain.at(splash.spot()).depth(), marker_depths.at(splash.spot()))
   period = try better_period(splash.period, fjord.cell_size, depth)
   "{label}: too quick for the grid, use a period of {period.to_fixed(2)} s or more"
 }
@@ -62,8 +76,9 @@ pub fn about(scene: Scene) -> List<Text> {
     if box_warning("markers[{index}]", marker.name) is some(warning) { found.push(warning) }
   }
 
+  marker_depths = least_marker_depths(scene)
   for index, splash in scene.splashes {
-    if splash_warning("splashes[{index}]", splash, scene.fjord) is some(warning) {
+    if period_warning("splashes[{index}]", splash, scene.fjord, marker_depths) is some(warning) {
       found.push(warning)
     }
   }

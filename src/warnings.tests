@@ -35,7 +35,7 @@ fn too_quick(index: Int, period: Str) -> Text {
   "splashes[{index}]: too quick for the grid, use a period of {period} s or more"
 }
 
-test "each splash is judged at its own cell's depth, in order, whenever it falls" {
+test "with no markers, each splash is judged at its own cell's depth, in order, whenever it falls" {
   // Ten cells take 5 s in the deep water and the sea, and 10 s in the shallows.
   ice = [
     (1, 99.0, 8.0),

@@ -2,7 +2,8 @@
 # Plays the README's example through the built program, and checks the frames that it saves.
 set -eu
 
-"$PROGRAM" "$(dirname "$0")/../examples/fjord.json" --out frames --width 320 > printed
+"$PROGRAM" "$(dirname "$0")/../examples/fjord.json" --out frames --width 320 > printed 2> warned
+[ ! -s warned ]
 [ "$(grep -c ': arrives at ' printed)" = 4 ]
 grep -q '^Blåvatn lake: no arrival, highest 0 m$' printed
 [ "$(ls frames | wc -l)" -eq 275 ]
