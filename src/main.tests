@@ -592,3 +592,34 @@ test "a splash is judged by the shallowest marker in its water, and not by one i
     expect play(scene) == CommandResult { stdout, stderr: too_quick(0, "10.10") }
   })
 }
+
+test "a highest that's under half a millimeter is printed as 0 m" with scenarios {
+  scene = """
+    \{
+      "cell_size": 10, "duration": 10, "frames": 10, "arrival_height": 0.05,
+      "splashes": [
+        \{"column": 0, "row": 0, "time": 0, "volume": 600, "period": 8},
+        \{"column": 0, "row": 2, "time": 0, "volume": 540, "period": 8}
+      ],
+      "markers": [
+        \{"name": "Near", "column": 12, "row": 0},
+        \{"name": "Just over", "column": 21, "row": 0},
+        \{"name": "Just under", "column": 21, "row": 2},
+        \{"name": "Far", "column": 29, "row": 0}
+      ],
+      "depths": \{".": 40}, "map": ["{".".repeat(40)}", "{"#".repeat(40)}", "{".".repeat(40)}"]
+    }
+    """
+  stdout = """
+    Time step: 0.328 s
+    Near: arrives at 6.89 s (step 21), highest 1.41 m
+    Just over: no arrival, highest 0.000540 m
+    Just under: no arrival, highest 0 m
+    Far: no arrival, highest 0 m
+    Screen: 1280 by 720, heights to 2 m, ticks every 2 s, bar of 100 m, depths 40 to 40 m
+
+    """
+  with_tool(() => {
+    expect play(scene, "--screen 1280x720") == CommandResult { stdout }
+  })
+}
