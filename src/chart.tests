@@ -98,3 +98,38 @@ test "on every chart of a screen, a height reads true against the marks and a ti
 
   expect reaches.all(reach => (reach - reaches[0]).abs() <= 1.0)
 }
+
+// What a chart shows after "highest", once it's checked against what's printed.
+fn highest_reading(height: F64) -> Text {
+  scene = Scene.parse(cove)
+  survey = Survey { time_step: 1.0, traces: [Trace { heights: [0.0, height], arrival: none }] }
+  scales = Scales.new(scene, survey)
+  area = layout.Layout.of_width(scene, 960).chart(0)
+  [.., caption, value] =
+    Chart { scene, survey, scales, index: 0, area }.labels(1) else panic("a chart has readings")
+  expect caption.text == "highest" and value.size == small_text
+  expect report.summary(scene, survey).ends_with("highest {value.text}\n")
+  value.text
+}
+
+type Digits = Int where 1 <= it <= 9999
+type Exponent = Int where -20 <= it <= 3
+
+test "a highest, printed or drawn, is never shrunk, and is 0 m or else true to three digits" (
+  digits: Digits,
+  exponent: Exponent,
+) {
+  height = F64.from_decimal(digits, exponent)
+  text = highest_reading(height)
+  if height < 0.0005 {
+    expect text == "0 m"
+  } else {
+    expect text.strip_suffix(" m")?.to_float() is some(shown)
+      and shown.is_near(height, 0.005 * height)
+  }
+}
+
+test "a highest of just half a millimeter is shown, and any less isn't" {
+  expect [0.0005, F64.from_bits(0.0005.bits() - 1), 5e-324].map(highest_reading)
+    == ["0.000500 m", "0 m", "0 m"]
+}
