@@ -36,8 +36,7 @@ None.
 14. On 1920x1080 and 1080x1920, the map is at least three fifths as wide as it would be with the
     screen to itself.
 15. A splash pushes aside its whole volume, no more and no less, whatever its radius.
-16. A splash with no radius raises only its own cell. A scene of those prints and draws exactly what
-    it did before splashes had a radius.
+16. A splash with no radius raises only its own cell.
 
 ## Other rules that a user would notice
 - Sizes, depths, volumes, periods, the duration and the arrival height must be from 0.001 to a

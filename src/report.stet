@@ -16,14 +16,19 @@ fn rounded(value: F64, grain: F64 = 1.0) -> Text {
 // It has enough digits to tell one step from the next.
 pub fn seconds(time: F64, time_step: F64) -> Text { "{rounded(time, grain: time_step)} s" }
 
-pub fn meters(height: F64) -> Text { "{rounded(height)} m" }
+// In meters. A height that's less than this reads as none.
+const least_height = 0.0005
+
+pub fn meters(height: F64) -> Text {
+  if height.abs() < least_height { "0 m" } else { "{rounded(height)} m" }
+}
 
 // For a scale, whose numbers aren't rounded, and have no exponent or needless zeros.
 pub fn exact_meters(length: F64) -> Text { "{length.without_exponent()} m" }
 
 // To the nearest millimeter.
 pub fn signed_meters(height: F64) -> Text {
-  "{if height <= -0.0005 { "-" } else { "+" }}{height.abs().to_fixed(3)} m"
+  "{if height <= -least_height { "-" } else { "+" }}{height.abs().to_fixed(3)} m"
 }
 
 fn arrival_in_words(trace: Trace, time_step: F64) -> Text {
