@@ -623,3 +623,51 @@ test "a highest that's under half a millimeter is printed as 0 m" with scenarios
     expect play(scene, "--screen 1280x720") == CommandResult { stdout }
   })
 }
+
+fn in_open_sea(index: Int) -> Text {
+  "ripples: warning: splashes[{index}]: falls in the open sea, which soaks its waves up\n"
+}
+
+test "ice that falls where all the water is open sea gets a warning" with scenarios {
+  scene = """
+    \{
+      "cell_size": 10, "duration": 20, "frames": 2, "arrival_height": 0.05,
+      "splashes": [\{"column": 1, "row": 2, "time": 1, "volume": 400, "period": 8}],
+      "markers": [\{"name": "Buoy", "column": 15, "row": 2}],
+      "depths": \{"~": 40},
+      "map": [
+        "####################",
+        "*~~~~~~~~~~~~~~~~~~~",
+        "*~~~~~~~~~~~~~~~~~~~",
+        "*~~~~~~~~~~~~~~~~~~~",
+        "####################"
+      ]
+    }
+    """
+  stdout = "Time step: 0.328 s\nBuoy: no arrival, highest 0.00474 m\n"
+  with_tool(() => {
+    expect play(scene, each("", filming)) == CommandResult { stdout, stderr: in_open_sea(0) }
+  })
+}
+
+test "a splash in the sea is warned of even after the end, and one that only covers sea isn't"
+    with scenarios {
+  scene = """
+    \{
+      "cell_size": 10, "duration": 20, "frames": 2, "arrival_height": 0.05,
+      "splashes": [
+        \{"column": 9, "row": 1, "time": 0, "volume": 400, "period": 8, "radius": 20},
+        \{"column": 10, "row": 1, "time": 50, "volume": 400, "period": 4}
+      ],
+      "markers": [\{"name": "Buoy", "column": 2, "row": 1}],
+      "depths": \{".": 40, "~": 40},
+      "map": ["..........~~~~~~~~~~", "..........~~~~~~~~~~", "..........~~~~~~~~~~"]
+    }
+    """
+  with_tool(() => {
+    expect play(scene) == CommandResult {
+      stdout: "Time step: 0.328 s\nBuoy: arrives at 5.25 s (step 16), highest 0.145 m\n",
+      stderr: too_quick(1, "5.05") + in_open_sea(1),
+    }
+  })
+}
