@@ -239,3 +239,23 @@ test "a splash is too quick just when its waves are under ten cells at it or at 
   expect not about(timed_scene_of(lines, slowed, markers, 1))
     .any(line => line.contains("too quick"))
 }
+
+fn in_open_sea(index: Int) -> Text {
+  "splashes[{index}]: falls in the open sea, which soaks its waves up"
+}
+
+test "a splash is warned of just when its own cell is sea, right after any warning of its period" (
+  draft: Draft,
+  is_all_sea: Bool,
+) {
+  drawn = if is_all_sea { Draft { ..draft, cells: [Cell.sea; 25] } } else { draft }
+  (lines, scene) = (drawn.lines(), drawn.scene())
+  found = about(scene)
+  var expected = List<Text>()
+  for index, splash in scene.splashes {
+    expected += found.filter(line => line.starts_with("splashes[{index}]: too quick"))
+    if lines[splash.row][splash.column] == '~' { expected.push(in_open_sea(index)) }
+  }
+
+  expect found == expected + model_of_map(lines)
+}
