@@ -18,7 +18,8 @@ None.
 6. A frame shows the same traces and arrivals that were measured. It shows no trace, arrival,
    highest height or splash's mark before its time.
 7. A warning never changes standard output, a frame or the exit code. Only a box, a splash that's
-   too quick or a thin sea gets one, and a scene that's refused gets only its refusal.
+   too quick or in the open sea, or a thin sea gets one, and a scene that's refused gets only its
+   refusal.
 8. A title or a name is warned of exactly when it's drawn with a box.
 9. Using the period that a warning gives ends that warning. The exception is a period of over a
    billion seconds, as with cells some 10,000 km wide: the warning still gives it, though a scene
@@ -69,7 +70,8 @@ None.
 - The slash in ≠, ≮ or ≯ isn't left off as an accent, so those are drawn as boxes. One that's
   written as an accent of its own, U+0338, is left off.
 - Warnings come before the scene plays: the title, the markers in order, the splashes in order, and
-  then the thin seas by their first cells, reading row by row.
+  then the thin seas by their first cells, reading row by row. A splash's warning for being too
+  quick comes just before its warning for falling in the open sea.
 - A splash that's too quick is warned of even if it falls after the scene's end. A marker that water
   joins to it counts even if the waves don't get there in time. Waves of exactly ten cells aren't
   too quick.

@@ -78,8 +78,13 @@ pub fn about(scene: Scene) -> List<Text> {
 
   marker_depths = least_marker_depths(scene)
   for index, splash in scene.splashes {
-    if period_warning("splashes[{index}]", splash, scene.fjord, marker_depths) is some(warning) {
+    label = "splashes[{index}]"
+    if period_warning(label, splash, scene.fjord, marker_depths) is some(warning) {
       found.push(warning)
+    }
+
+    if scene.fjord.terrain.at(splash.spot()) is :sea(_) {
+      found.push("{label}: falls in the open sea, which soaks its waves up")
     }
   }
 

@@ -35,6 +35,10 @@ fn too_quick(index: Int, period: Str) -> Text {
   "splashes[{index}]: too quick for the grid, use a period of {period} s or more"
 }
 
+fn in_open_sea(index: Int) -> Text {
+  "splashes[{index}]: falls in the open sea, which soaks its waves up"
+}
+
 test "with no markers, each splash is judged at its own cell's depth, in order, whenever it falls" {
   // Ten cells take 5 s in the deep water and the sea, and 10 s in the shallows.
   ice = [
@@ -46,7 +50,7 @@ test "with no markers, each splash is judged at its own cell's depth, in order, 
     (1, 0.0, 9.99),
   ].map(((column, time, period)) => Splash { ..splash_at(spot(column, 0), time), period })
   expect about(timed_scene_of([".s~"], ice, [], 10))
-    == [too_quick(0, "10.00"), too_quick(2, "5.00"), too_quick(5, "10.00")]
+    == [too_quick(0, "10.00"), too_quick(2, "5.00"), in_open_sea(2), too_quick(5, "10.00")]
 }
 
 fn about_splash(cell_size: F64, depth: F64, period: Str) -> List<Text> {
@@ -238,10 +242,6 @@ test "a splash is too quick just when its waves are under ten cells at it or at 
   expect about(scene).filter(line => line.contains("too quick")) == expected
   expect not about(timed_scene_of(lines, slowed, markers, 1))
     .any(line => line.contains("too quick"))
-}
-
-fn in_open_sea(index: Int) -> Text {
-  "splashes[{index}]: falls in the open sea, which soaks its waves up"
 }
 
 test "a splash is warned of just when its own cell is sea, right after any warning of its period" (
