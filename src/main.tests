@@ -671,3 +671,36 @@ test "a splash in the sea is warned of even after the end, and one that only cov
     }
   })
 }
+
+test "badges and ice in the map's first and last columns stay clear of the frame's sides"
+    with scenarios {
+  set_time_limit(120s)
+  scene = """
+    \{
+      "cell_size": 10, "duration": 20, "frames": 2, "arrival_height": 0.05,
+      "splashes": [\{"column": 0, "row": 30, "time": 0, "volume": 4000, "period": 8}],
+      "markers": [
+        \{"name": "East", "column": 239, "row": 10},
+        \{"name": "West", "column": 0, "row": 50}
+      ],
+      "depths": \{".": 40}, "map": {json.encode(List.filled(60, ".".repeat(240)))}
+    }
+    """
+  stdout = """
+    Time step: 0.328 s
+    East: no arrival, highest 0 m
+    West: arrives at 10.8 s (step 33), highest 0.594 m
+
+    """
+  with_tool(() => {
+    expect play(scene, "--out film") == CommandResult { stdout }
+    ppm = saved_frames(2)[1]
+    expect ppm.starts_with("P6\n960 ")
+    pixels = ppm.cut_bytes("\n255\n").1 else panic("not a PPM")
+
+    // Only the badges' rings and the ice have this much red.
+    for column in [0, 959] {
+      expect not pixels.chunks(3 * 960).any(row => row[3 * column] > 240)
+    }
+  })
+}
