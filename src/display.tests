@@ -439,3 +439,44 @@ test "no pixel of a screen is in two of its parts, and none of them runs off the
     if owners > 0 and not parts[0].at(at) { expect at.neighbors().all(next => parts[0].has(next)) }
   })
 }
+
+// Draws a badge and a block of ice in each of the map's corners, on a patch of canvas that has room
+// all round them. Every pixel that they touch has to be in the frame.
+fn check_corners(scene: Scene, layout: Layout) {
+  (last_column, last_row) = (scene.fjord.terrain.columns - 1, scene.fjord.terrain.rows() - 1)
+  reach = (20.0 * layout.unit).to_int_clamped(1, 999)
+  patch = Layout { ..layout, width: 2 * reach, height: 2 * reach }
+  for cell in [spot(0, 0), spot(last_column, 0), spot(0, last_row), spot(last_column, last_row)] {
+    place = layout.place_of(cell)
+    corner = (place * layout.unit).map(value => value.floor() - F32(reach))
+    touched = touched_by(patch, (edit pen) => {
+      chart.draw_badge(edit pen, 11, place - corner / layout.unit, true)
+      draw_iceberg(edit pen, place - corner / layout.unit)
+    })
+
+    expect touched.at(spot(reach, reach))
+    touched.for_each((at, is_touched) => if is_touched {
+      expect 0 <= corner.x.to_int_clamped() + at.column < layout.width
+      expect 0 <= corner.y.to_int_clamped() + at.row < layout.height
+    })
+  }
+}
+
+test "at any width and on any screen, no badge or block of ice is cut off by the frame's edge" (
+  exhibit: Exhibit,
+  width: layout.Width,
+  screen: Screen,
+) {
+  scene = exhibit.scene()
+  expect Layout.of_width(scene, width).width == width
+  check_corners(scene, Layout.of_width(scene, width))
+  check_corners(scene, screen.layout_for(scene))
+}
+
+test "nor is one where cells are smaller than pixels, or the map only just fills the width" {
+  (columns, rows) = each((3000, 1), (1, 3000), (200, 150), (195, 150), (194, 150))
+  scene = scene_of(List.filled(rows, ".".repeat(columns)), [], [], 1)
+  for width in 320..400 { check_corners(scene, Layout.of_width(scene, width)) }
+  check_corners(scene, Layout.of_width(scene, 7680))
+  for screen in tight_screens { check_corners(scene, screen.layout_for(scene)) }
+}
