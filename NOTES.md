@@ -1,7 +1,9 @@
 # Notes
 
 ## Open questions about the spec
-None.
+- **Should a badge make way for ice or another badge?** Each must show whole, and over its own cell,
+  which can't both hold when two are a few cells apart. Here "whole" means that the frame's edge cuts
+  none of it. So a badge may still cover ice or an earlier badge, as it does on a screen.
 
 ## Rules that must always hold
 1. Waves never cross land, and never enter a sealed lake. A sealed lake has no effect on the waves
@@ -38,6 +40,8 @@ None.
     screen to itself.
 15. A splash pushes aside its whole volume, no more and no less, whatever its radius.
 16. A splash with no radius raises only its own cell.
+17. No badge or block of ice is cut off by a frame's edge, at any width or on any screen. Each is
+    over its own cell.
 
 ## Other rules that a user would notice
 - Sizes, depths, volumes, periods, the duration and the arrival height must be from 0.001 to a

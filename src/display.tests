@@ -38,13 +38,13 @@ test "a trace is drawn with crests up, as far as the frame's step and no further
     heights: scene.fjord.terrain.map((_, _) => 0.0),
   }).pixels
 
-  // The map ends at 48 + 240, so the chart's calm level is at 345. A step is 120 pixels wide.
-  expect pixels.at(spot(381, 326)).r > 0.7
-  expect pixels.at(spot(500, 363)).r > 0.7
-  expect pixels.at(spot(620, 326)) == panel
+  // The map ends at 48 + 234, so the chart's calm level is at 339. A step is 120 pixels wide.
+  expect pixels.at(spot(381, 320)).r > 0.7
+  expect pixels.at(spot(500, 357)).r > 0.7
+  expect pixels.at(spot(620, 320)) == panel
 
   // The marker's badge is over the middle of its cell.
-  expect pixels.at(spot(360 - 7, 48 + 120)).r > 0.9
+  expect pixels.at(spot(363 - 7, 48 + 117)).r > 0.9
 }
 
 test "every frame has the same even height, whatever the map's shape and the number of markers" {
@@ -64,12 +64,12 @@ test "every frame has the same even height, whatever the map's shape and the num
 test "a block of ice shows from the time that it falls" {
   scene = scene_of(["...."], [spot(1, 0)], [], 10)
   survey = simulation.survey(scene)
-  expect picture(scene, survey, 0).pixels.at(spot(120, 56)).r < 0.2
-  expect picture(scene, survey, 1).pixels.at(spot(120, 56)).r > 0.8
+  expect picture(scene, survey, 0).pixels.at(spot(121, 55)).r < 0.2
+  expect picture(scene, survey, 1).pixels.at(spot(121, 55)).r > 0.8
 }
 
-// The next tests read frames of this scene. Each cell is 40 pixels wide, each step is 120, from
-// column 260 on, and the charts' calm levels are at `calm_rows`.
+// The next tests read frames of this scene. Each step is 120 pixels wide, from column 260 on,
+// and the charts' calm levels are at `calm_rows`.
 const three_floats = """
   \{
     "title": "Three floats", "cell_size": 10, "duration": 10, "frames": 1, "arrival_height": 1,
@@ -84,7 +84,15 @@ const three_floats = """
   }
   """
 
-const calm_rows = [145, 193, 241]
+const calm_rows = [144, 192, 240]
+
+// The middle of one of its cells, in pixels. The map is 934 wide, 13 from the frame's left and 48
+// from its top.
+fn middle_of_cell(column: Int) -> Vec2 {
+  vec2(13.0, 48.0) + vec2(F32(column) + 0.5, 0.5) * (934.0 / 24.0)
+}
+
+fn pixel_at(point: Vec2) -> Spot { spot(point.x.to_int_clamped(), point.y.to_int_clamped()) }
 
 // The frame that's 1 s after this step.
 fn frame_of_three_floats(step: Int) -> Grid<Rgb> {
@@ -216,7 +224,7 @@ test "a marker's badges fill, and a line marks its arrival, from its own arrival
   frame = frame_of_three_floats(step)
   for (index, column, arrival) in [(0, 9, 3), (1, 2, 1), (2, 20, 99)] {
     row = calm_rows[index]
-    for badge in [spot(40 * column + 20, 68), spot(26, row)] {
+    for badge in [pixel_at(middle_of_cell(column)), spot(26, row)] {
       expect is_mostly(frame.at(spot(badge.column - 9, badge.row)), marker_color(index))
       expect is_mostly(frame.at(spot(badge.column - 6, badge.row)), marker_color(index))
         == (arrival <= step)
@@ -283,9 +291,11 @@ test "a wide splash is drawn as the same block of ice, with the same mark on the
 test "a marker has the same number on the map and on its chart, counting from 1" {
   frame = frame_of_three_floats(0)
   for index, (number, column) in [("1", 9), ("2", 2), ("3", 20)] {
-    var digit = Canvas.filled(8, 10, night)
-    lettering.write(edit digit, number, vec2(-0.5, 5.0), 9.0, marker_color(index))
-    for badge in [spot(40 * column + 20, 68), spot(26, calm_rows[index])] {
+    for center in [middle_of_cell(column), vec2(26.0, F32(calm_rows[index]))] {
+      badge = pixel_at(center)
+      start = vec2(-0.5, 5.0) + center.map(value => value - value.floor())
+      var digit = Canvas.filled(8, 10, night)
+      lettering.write(edit digit, number, start, 9.0, marker_color(index))
       digit.pixels.for_each((at, pixel) => {
         shown = frame.at(spot(badge.column - 4 + at.column, badge.row - 5 + at.row))
         expect (shown.g - pixel.g).abs() < 0.001
@@ -305,10 +315,10 @@ test "the clock tells steps apart too, late in a scene" {
 test "the time axis is under the last chart, with its ticks in line with the traces" {
   frame = frame_of_three_floats(0)
   for seconds in 0..=10 {
-    expect (frame.at(spot(260 + 48 * seconds, 277)) != night) == (seconds % 2 == 0)
+    expect (frame.at(spot(260 + 48 * seconds, 276)) != night) == (seconds % 2 == 0)
   }
 
-  expect reads(frame, spot(448, 285), 8, muted, "4", width: 80)
+  expect reads(frame, spot(448, 284), 8, muted, "4", width: 80)
 }
 
 test "a frame marks a splash on the axis by its own time, even between two steps" {
@@ -323,7 +333,7 @@ test "a frame marks a splash on the axis by its own time, even between two steps
   frame = Display.new(scene, survey, Layout.of_width(scene, 960)).frame(snapshot).pixels
 
   // The plot is from column 284 to 740.
-  expect (frame.at(spot(557, 173)) != night) == (time == 6.0)
+  expect (frame.at(spot(557, 172)) != night) == (time == 6.0)
 }
 
 test "a scene with no markers has no charts and no axis" {
@@ -335,9 +345,9 @@ test "a scene with no markers has no charts and no axis" {
 
 test "a frame has the bar and the key under its map" {
   frame = frame_of_three_floats(0)
-  expect List.filled_by(220, column => frame.at(spot(column, 108))).count(pixel => pixel == bright)
-    == 200
-  expect (frame.at(spot(880, 108)).b - map_view.trough.b).abs() < 0.001
+  expect List.filled_by(220, column => frame.at(spot(column, 107))).count(pixel => pixel == bright)
+    == 195
+  expect (frame.at(spot(880, 107)).b - map_view.trough.b).abs() < 0.001
 }
 
 // Its map is a single pixel, which makes it quick. The rest is laid out in full.

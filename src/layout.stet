@@ -48,7 +48,8 @@ pub fn room_under_charts(scene: Scene) -> F32 {
 // The height follows from the scene. It's even, as most video formats need.
 pub fn Layout.of_width(scene: Scene, width: Width) -> Layout {
   unit = F32(width) / units_across
-  map = MapSize.within(scene.fjord, width, width * 3 / 4)
+  side_room = (map_clearance * unit).ceil().to_int_clamped()
+  map = MapSize.within(scene.fjord, width - 2 * side_room, width * 3 / 4)
   map_corner = Spot {
     column: (width - map.width) / 2,
     row: (header_height * unit).to_int_clamped(),

@@ -63,10 +63,11 @@ fn saved_frames(count: Size) -> List<List<u8>> {
   )
 }
 
-// The color in the middle of one of the cove's cells, in a frame that's 420 pixels wide.
+// The color in the middle of one of the cove's cells, in a frame that's 432 pixels wide. Its
+// map is 420 wide, 6 from its left and 21 from its top.
 fn color_of_cell(ppm: [u8], column: Int, row: Int) -> List<u8> {
   header_size = (ppm.find_bytes("\n255\n") else panic("not a PPM")) + 5
-  at = header_size + 3 * (420 * (21 + 30 * row + 15) + 30 * column + 15)
+  at = header_size + 3 * (432 * (21 + 30 * row + 15) + 6 + 30 * column + 15)
   copy ppm[at..at + 3]
 }
 
@@ -77,7 +78,7 @@ test "the film shows moving waves once the ice has fallen, and none on land or i
       "late.json",
       cove.replace(`"frames": 3`, `"frames": 4`).replace(`"time": 2`, `"time": 7`),
     )
-    expect run_command("late.json --out film --width 420").exit_code == 0
+    expect run_command("late.json --out film --width 432").exit_code == 0
     frames = saved_frames(4)  // at 3, 6, 9 and 12 s
     water = frames.map(frame => color_of_cell(frame, 3, 1))
     expect water[0] == water[1] and water[1] != water[2] and water[2] != water[3]
