@@ -1,3 +1,4 @@
+import json
 import shading { Rgb }
 import ./exhibit { Exhibit, Numbers, Words, holds, ink_of, map_area, overlap, touched_by }
 import ./lettering
@@ -489,4 +490,43 @@ test "nor is one where cells are smaller than pixels, or the map only just fills
   for width in 320..400 { check_corners(scene, Layout.of_width(scene, width)) }
   check_corners(scene, Layout.of_width(scene, 7680))
   for screen in tight_screens { check_corners(scene, screen.layout_for(scene)) }
+}
+
+// One row of water, with a buoy in column 4. Each fall is a column and a time.
+fn film_of(duration: F64, frames: Int, columns: Size, falls: [(Int, F64)]) -> Scene {
+  ice = falls.map(((column, time)) => scene.Splash {
+    ..splash_at(spot(column, 0), time),
+    volume: 400.0,
+  })
+
+  Scene.parse("""
+    \{
+      "cell_size": 10, "duration": {duration}, "frames": {frames}, "arrival_height": 0.05,
+      "splashes": {json.encode(ice)}, "markers": [\{"name": "Buoy", "column": 4, "row": 0}],
+      "depths": \{".": 40}, "map": ["{".".repeat(columns)}"]
+    }
+    """)
+}
+
+// A splash's block and its triangle are both on this frame, and neither is on the one before.
+fn check_first_frame(scene: Scene, index: Int, first: Int) {
+  survey = simulation.survey(scene)
+  display = Display.new(scene, survey, Layout.of_width(scene, 320))
+  (splash, unit, axis) = (scene.splashes[index], display.layout.unit, display.chart(0).axis())
+  block = display.layout.place_of(splash.spot())
+  triangle = axis.start + vec2(F32(splash.time / scene.duration) * axis.length, 4.5)
+  playback.for_each_frame(scene, (number, snapshot) => if first - 1 <= number <= first {
+    calm = Snapshot { ..snapshot, heights: snapshot.heights.map((_, _) => 0.0) }
+    pixels = display.frame(calm).pixels
+    for place in [block, triangle] {
+      expect (number, pixels.at(pixel_at(place * unit)).r > 0.5) == (number, number == first)
+    }
+  })
+}
+
+test "ice that falls exactly at a frame's time is on that frame, and ice just after it isn't" {
+  check_first_frame(film_of(100.0, 100, 5, [(1, 29.0)]), 0, first: 29)
+  scene = film_of(6.3, 9, 9, [(1, 2.1), (7, 4.201)])
+  check_first_frame(scene, 0, first: 3)
+  check_first_frame(scene, 1, first: 7)
 }

@@ -705,3 +705,27 @@ test "badges and ice in the map's first and last columns stay clear of the frame
     }
   })
 }
+
+test "ice at a frame's time, or just after one, arrives as any other does" with scenarios {
+  one_block = """
+    \{
+      "cell_size": 10, "duration": 100, "frames": 100, "arrival_height": 0.05,
+      "splashes": [\{"column": 1, "row": 0, "time": 29, "volume": 400, "period": 8}],
+      "markers": [\{"name": "Buoy", "column": 4, "row": 0}], "depths": \{".": 40}, "map": ["....."]
+    }
+    """
+  two_blocks = one_block
+    .replace(`100, "frames": 100`, `6.3, "frames": 9`)
+    .replace("29", "2.1")
+    .replace("8}]", `8}, {"column": 7, "row": 0, "time": 4.201, "volume": 400, "period": 8}]`)
+    .replace(".....", ".........")
+  with_tool(() => {
+    expect play(one_block) == CommandResult {
+      stdout: "Time step: 0.328 s\nBuoy: arrives at 31.8 s (step 97), highest 2.46 m\n",
+    }
+
+    expect play(two_blocks, filming) == CommandResult {
+      stdout: "Time step: 0.328 s\nBuoy: arrives at 4.92 s (step 15), highest 0.471 m\n",
+    }
+  })
+}
