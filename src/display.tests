@@ -519,7 +519,9 @@ fn check_first_frame(scene: Scene, index: Int, first: Int) {
     calm = Snapshot { ..snapshot, heights: snapshot.heights.map((_, _) => 0.0) }
     pixels = display.frame(calm).pixels
     for place in [block, triangle] {
-      expect (number, pixels.at(pixel_at(place * unit)).r > 0.5) == (number, number == first)
+      // The triangle's place is off the frame for ice that falls long after the end.
+      is_shown = pixels.get(pixel_at(place * unit)) is some(pixel) and pixel.r > 0.5
+      expect (number, is_shown) == (number, number == first)
     }
   })
 }
@@ -529,4 +531,47 @@ test "ice that falls exactly at a frame's time is on that frame, and ice just af
   scene = film_of(6.3, 9, 9, [(1, 2.1), (7, 4.201)])
   check_first_frame(scene, 0, first: 3)
   check_first_frame(scene, 1, first: 7)
+}
+
+// So it is for a lone splash, and no earlier frame has any of its waves.
+fn check_lone_splash(duration: F64, frames: Int, time: F64, first: Int) {
+  scene = film_of(duration, frames, 12, [(1, time)])
+  check_first_frame(scene, 0, first)
+  playback.for_each_frame(scene, (number, snapshot) => if number < first {
+    snapshot.heights.for_each((_, height) => { expect height == 0.0 })
+  })
+}
+
+type Few = Int where 1 <= it <= 12
+type Hundredths = Int where 1 <= it <= 300
+
+test "ice and its triangle first show on the first frame at or after its time" (
+  beat: Hundredths,
+  beats: Few,
+  fall: Few,
+  frames_per_beat: Few,
+) {
+  // The scene is so many beats long, and the ice falls on one of them or just after the end.
+  fall_beat = 1 + fall % (beats + 1)
+  (duration, time) = (F64.from_decimal(beats * beat, -2), F64.from_decimal(fall_beat * beat, -2))
+  (frames, tie) = (beats * frames_per_beat, fall_beat * frames_per_beat)
+  check_lone_splash(duration, frames, time, first: tie)
+
+  // The nearest times on either side, and frames that aren't on the beat.
+  check_lone_splash(duration, frames, F64.from_bits(time.bits() - 1), first: tie)
+  check_lone_splash(duration, frames, F64.from_bits(time.bits() + 1), first: tie + 1)
+  check_lone_splash(duration, frames + 1, time, first: (fall_beat * (frames + 1)).ceil_div(beats))
+}
+
+test "so they do at the start and the end, and where a frame's time has no end of decimals" {
+  (time, first) = each(
+    (0.0, 1),
+    (5e-324, 1),
+    (0.909090909090909, 1),
+    (0.9090909090909091, 2),  // In binary this is before the first frame, at 10 / 11 s.
+    (10.0, 11),
+    (10.000000000000002, 12),
+    (1e9, 12),
+  )
+  check_lone_splash(10.0, 11, time, first)
 }
