@@ -42,6 +42,8 @@
 16. A splash with no radius raises only its own cell.
 17. No badge or block of ice is cut off by a frame's edge, at any width or on any screen. Each is
     over its own cell.
+18. Ice and its triangle first show on the first frame at or after its time. Frame n is at
+    n × duration ÷ frames, and a tie goes by the decimals in the scene.
 
 ## Other rules that a user would notice
 - Sizes, depths, volumes, periods, the duration and the arrival height must be from 0.001 to a
@@ -50,6 +52,7 @@
 - A wide splash goes around a rock, or the tip of a spit, only if the way around is within its radius.
 - A tie with a splash's radius goes by the decimals in the scene: with cells of 0.1 m, a radius of
   0.3 m reaches the third cell.
+- A number with over 15 significant digits may be rounded as it's read, before any tie is judged.
 - A scene is refused if it has an unknown field, rows of unequal width or no water. It may have no
   splashes or no markers.
 - The time step lets a wave cross 0.65 of a cell in the deepest water, even if that's in a lake. The

@@ -3,7 +3,7 @@ import shading { Vec2, vec2 }
 import ./layout { small_text }
 import ./palette { bright, muted }
 import ./pen { Label, Pen }
-import ./scene { Scene }
+import ./scene { Scene, Splash }
 
 // From the axis's top. The marks are above the line, and the ticks and their labels below it.
 const marks_drop: F32 = 4.5
@@ -25,16 +25,14 @@ fn Axis.point(self, time: F64, drop: F32) -> Vec2 {
   @start + vec2(F32(time / @scene.duration) * @length, drop)
 }
 
-// All but the labels, for a frame at this time.
-pub fn Axis.draw(self, edit pen: Pen, time: F64) {
+// All but the labels, for a frame by which this ice has fallen.
+pub fn Axis.draw(self, edit pen: Pen, fallen: [Splash]) {
   pen.line(@point(0.0, line_drop), @point(@scene.duration, line_drop), 1.0, muted)
   for tick in @ticks {
     pen.line(@point(tick, line_drop), @point(tick, line_drop + 3.0), 1.0, muted)
   }
 
-  for splash in @scene.splashes {
-    if splash.time <= time { draw_mark(edit pen, @point(splash.time, marks_drop)) }
-  }
+  for splash in fallen { draw_mark(edit pen, @point(splash.time, marks_drop)) }
 }
 
 // A triangle that points down.

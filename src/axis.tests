@@ -2,7 +2,7 @@ import shading { Rgb }
 import ./canvas { Canvas }
 import ./grid { Grid }
 import ./palette { night }
-import ./samples { splash_at, spot, timed_scene_of }
+import ./samples { snapshot_of, splash_at, spot, timed_scene_of }
 import ./scales { Scales }
 import ./simulation { Survey }
 
@@ -15,10 +15,10 @@ fn ticks_of(scene: Scene) -> List<F64> {
 }
 
 // The axis runs through the middles of the pixels from column 10 to column 230.
-fn drawn(scene: Scene, time: F64) -> Grid<Rgb> {
+fn drawn(scene: Scene, fallen: [Splash]) -> Grid<Rgb> {
   var pen = Pen { canvas: Canvas.filled(300, 28, night), unit: 1.0 }
   ticks = ticks_of(scene)
-  Axis { scene, ticks, start: vec2(10.5, 0.0), length: 220.0 }.draw(edit pen, time)
+  Axis { scene, ticks, start: vec2(10.5, 0.0), length: 220.0 }.draw(edit pen, fallen)
   pen.canvas.pixels
 }
 
@@ -29,15 +29,16 @@ fn lit_columns(pixels: Grid<Rgb>, row: Int) -> List<Int> {
 }
 
 test "the line runs from 0 to the duration, and each tick is at its own time" {
-  pixels = drawn(scene_lasting(220, []), 0.0)
+  pixels = drawn(scene_lasting(220, []), [])
   expect lit_columns(pixels, 9) == List.filled_by(221, time => 10 + time)
   expect lit_columns(pixels, 12) == [10, 60, 110, 160, 210]
 }
 
 test "each splash is marked at its own time, from then on, and never if it's after the end" {
-  scene = scene_lasting(220, [110.0, 0.0, 220.0, 221.0])
-  (time, marked) = each((0.0, 1), (109.9, 1), (110.0, 2), (219.9, 2), (220.0, 3))
-  expect lit_columns(drawn(scene, time), 7)
+  ice = [110.0, 0.0, 220.0, 221.0].map(time => splash_at(spot(0, 0), time))
+  scene = timed_scene_of(["."], ice, [], 220, frames: 2200)
+  (frame, marked) = each((1, 1), (1099, 1), (1100, 2), (2199, 2), (2200, 3))
+  expect lit_columns(drawn(scene, snapshot_of(scene, frame).fallen), 7)
     == [9, 10, 11, 119, 120, 121, 229, 230, 231][..3 * marked]
 }
 

@@ -74,7 +74,7 @@ test "on every chart of a screen, a height reads true against the marks and a ti
   var pen = Pen { canvas: Canvas.filled(layout.width, layout.height, night), unit: layout.unit }
   for chart in charts { chart.draw(edit pen, 7) }
   axis = charts[markers - 1].axis()
-  axis.draw(edit pen, 0.0)
+  axis.draw(edit pen, [])
   (pixels, unit) = (pen.canvas.pixels, layout.unit)
   line_row = ((axis.start.y + 10.0) * unit).to_int_clamped()
   line = List.filled_by(layout.width, column => pixels.at(spot(column, line_row)))

@@ -68,17 +68,14 @@ pub fn Display.frame(self, snapshot: Snapshot) -> Canvas {
   var pen = Pen { canvas: Canvas { pixels }, unit: @layout.unit }
   for label in @labels(snapshot) { pen.write(label) }
   @legend.draw(edit pen)
-  for splash in @scene.splashes {
-    if splash.time <= snapshot.time { draw_iceberg(edit pen, @layout.place_of(splash.spot())) }
-  }
-
+  for splash in snapshot.fallen { draw_iceberg(edit pen, @layout.place_of(splash.spot())) }
   for index, marker in @scene.markers {
     has_arrived = @survey.traces[index].arrival_by(snapshot.step) is not none
     chart.draw_badge(edit pen, index, @layout.place_of(marker.spot()), has_arrived)
     @chart(index).draw(edit pen, snapshot.step)
   }
 
-  if @axis() is some(axis) { axis.draw(edit pen, snapshot.time) }
+  if @axis() is some(axis) { axis.draw(edit pen, snapshot.fallen) }
   pen.canvas
 }
 

@@ -5,14 +5,15 @@ import ./lettering
 import ./palette { marker_color, panel }
 import ./pen { Area }
 import ./playback
-import ./samples { cove, scene_of, splash_at, spot, timed_scene_of }
+import ./samples { cove, scene_of, snapshot_of, splash_at, spot, timed_scene_of }
 import ./screen { Screen }
 import ./simulation { Trace }
 
 fn picture(scene: Scene, survey: Survey, step: Int) -> Canvas {
   calm = scene.fjord.terrain.map((_, _) => 0.0)
+  fallen = scene.splashes.filter(splash => splash.time <= F64(step))
   Display.new(scene, survey, Layout.of_width(scene, 320))
-    .frame(Snapshot { time: F64(step), step, heights: calm })
+    .frame(Snapshot { time: F64(step), step, heights: calm, fallen })
 }
 
 test "a frame shows no arrival before its step, and shows it at that step" {
@@ -37,6 +38,7 @@ test "a trace is drawn with crests up, as far as the frame's step and no further
     time: 5.0,
     step: 2,
     heights: scene.fjord.terrain.map((_, _) => 0.0),
+    fallen: [],
   }).pixels
 
   // The map ends at 48 + 234, so the chart's calm level is at 339. A step is 120 pixels wide.
@@ -108,7 +110,7 @@ fn frame_of_three_floats(step: Int) -> Grid<Rgb> {
   }
 
   calm = scene.fjord.terrain.map((_, _) => 0.0)
-  snapshot = Snapshot { time: 2.5 * F64(step) + 1.0, step, heights: calm }
+  snapshot = Snapshot { time: 2.5 * F64(step) + 1.0, step, heights: calm, fallen: [] }
   Display.new(scene, survey, Layout.of_width(scene, 960)).frame(snapshot).pixels
 }
 
@@ -245,12 +247,12 @@ test "a frame shows a crest or a trough over its own cell, and the other cells c
   survey = simulation.survey(scene)
   screen = Display.new(scene, survey, Layout.of_width(scene, 320))
   var heights = scene.fjord.terrain.map((_, _) => 0.0)
-  calm = screen.frame(Snapshot { time: 0.0, step: 0, heights }).pixels
+  calm = screen.frame(Snapshot { time: 0.0, step: 0, heights, fallen: [] }).pixels
   (crest, trough, faint_crest) = (spot(1, 2), spot(4, 1), spot(3, 4))
   heights.set(crest, 10.0 * scene.arrival_height)
   heights.set(trough, -10.0 * scene.arrival_height)
   heights.set(faint_crest, scene.arrival_height)
-  wavy = screen.frame(Snapshot { time: 0.0, step: 0, heights }).pixels
+  wavy = screen.frame(Snapshot { time: 0.0, step: 0, heights, fallen: [] }).pixels
   lightened = heights.map((cell, _) => {
     pixel = spot(60 + 40 * cell.column, 36 + 40 * cell.row)
     wavy.at(pixel).g - calm.at(pixel).g
@@ -308,7 +310,8 @@ test "a marker has the same number on the map and on its chart, counting from 1"
 test "the clock tells steps apart too, late in a scene" {
   scene = scene_of(["...."], [], [], 200)
   survey = simulation.survey(scene)
-  snapshot = Snapshot { time: 150.3, step: 462, heights: scene.fjord.terrain.map((_, _) => 0.0) }
+  calm = scene.fjord.terrain.map((_, _) => 0.0)
+  snapshot = Snapshot { time: 150.3, step: 462, heights: calm, fallen: [] }
   frame = Display.new(scene, survey, Layout.of_width(scene, 960)).frame(snapshot).pixels
   expect reads(frame, spot(816, 24), 18, muted, "150.3 s")
 }
@@ -323,18 +326,19 @@ test "the time axis is under the last chart, with its ticks in line with the tra
 }
 
 test "a frame marks a splash on the axis by its own time, even between two steps" {
-  scene = timed_scene_of([".".repeat(24)], [splash_at(spot(0, 0), 6.0)], [spot(9, 0)], 10)
+  ice = [splash_at(spot(0, 0), 6.0)]
+  scene = timed_scene_of([".".repeat(24)], ice, [spot(9, 0)], 10, frames: 100)
   survey = Survey {
     time_step: 2.5,
     traces: [Trace { heights: List.filled(5, 0.0), arrival: none }],
   }
 
-  time = each(5.9, 6.0)
-  snapshot = Snapshot { time, step: 2, heights: scene.fjord.terrain.map((_, _) => 0.0) }
+  number = each(59, 60)
+  snapshot = Snapshot { ..snapshot_of(scene, number), step: 2 }
   frame = Display.new(scene, survey, Layout.of_width(scene, 960)).frame(snapshot).pixels
 
   // The plot is from column 284 to 740.
-  expect (frame.at(spot(557, 172)) != night) == (time == 6.0)
+  expect (frame.at(spot(557, 172)) != night) == (number == 60)
 }
 
 test "a scene with no markers has no charts and no axis" {
@@ -434,7 +438,7 @@ test "no pixel of a screen is in two of its parts, and none of them runs off the
     }),
     touched_by(layout, (edit pen) => for label in display.labels(snapshot) { pen.write(label) }),
     touched_by(layout, (edit pen) => display.legend.draw(edit pen)),
-    touched_by(layout, (edit pen) => display.chart(11).axis().draw(edit pen, snapshot.time)),
+    touched_by(layout, (edit pen) => display.chart(11).axis().draw(edit pen, snapshot.fallen)),
     touched_by(
       layout,
       (edit pen) => for pair in 0..6 { display.chart(2 * pair).draw(edit pen, 8) },

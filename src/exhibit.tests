@@ -67,7 +67,7 @@ pub fn Exhibit.survey(self) -> Survey {
 
 pub fn Exhibit.snapshot(self, step: Int) -> Snapshot {
   heights = Grid.filled_by(@columns, @rows, _ => 0.0)
-  Snapshot { time: F64(step) * @numbers.duration / 8.0, step, heights }
+  Snapshot { time: F64(step) * @numbers.duration / 8.0, step, heights, fallen: @scene().splashes }
 }
 
 // In pixels, with the strokes' soft edges. Only letters with accents go past the capitals' lines.

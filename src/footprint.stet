@@ -1,6 +1,5 @@
 // Finds a splash's footprint: the cells of water that share its volume.
-import big { Integer }
-import ./fjord { Fjord, Measure, as_written }
+import ./fjord { Fjord, Measure, written_ratio }
 import ./grid { Spot }
 
 pub type Radius = F64 where 0.0 <= it <= 1e9, "must be from 0 to 1000000000"
@@ -8,11 +7,7 @@ pub type Radius = F64 where 0.0 <= it <= 1e9, "must be from 0 to 1000000000"
 // The square of the radius in cells, rounded down. It's worked out in decimal so that a tie is
 // exact, since 0.3 / 0.1 is just under 3 in binary.
 fn squared_reach(radius: Radius, cell_size: Measure) -> i128 {
-  (radius_digits, radius_exponent) = as_written(radius)
-  (cell_digits, cell_exponent) = as_written(cell_size)
-  (ten, least_exponent) = (Integer.from_int(10), min(radius_exponent, cell_exponent))
-  whole_radius = ten.pow(radius_exponent - least_exponent).mul_int(radius_digits)
-  whole_cell = ten.pow(cell_exponent - least_exponent).mul_int(cell_digits)
+  (whole_radius, whole_cell) = written_ratio(radius, cell_size)
   division = whole_radius.pow(2).div_rem_floor(whole_cell.pow(2)) else panic("a cell has a width")
   division.quotient.to_i128() else panic("a radius is at most a trillion cells")
 }

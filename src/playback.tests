@@ -70,6 +70,10 @@ test "each frame is just as it would be without the ice that has yet to fall" (d
 
   for index, snapshot in snapshots_of(timed_scene_of(draft.lines(), ice, [], 1)) {
     fallen = ice.filter(splash => splash.time < snapshot.time)
-    expect snapshot == snapshots_of(timed_scene_of(draft.lines(), fallen, [], 1))[index]
+    without = snapshots_of(timed_scene_of(draft.lines(), fallen, [], 1))[index]
+
+    // Ice that falls just at the frame is drawn, though it hasn't moved the water yet.
+    expect snapshot
+      == Snapshot { ..without, fallen: ice.filter(splash => splash.time <= snapshot.time) }
   }
 }

@@ -3,6 +3,7 @@ import json
 import ./fjord { Fjord, Measure }
 import ./footprint { Radius }
 import ./grid { Spot }
+import ./playback { Snapshot }
 import ./scene { Marker, Scene, Splash }
 
 pub fn spot(column: Int, row: Int) -> Spot { Spot { column, row } }
@@ -46,16 +47,29 @@ pub fn scene_of(lines: [Text], splashes: [Spot], markers: [Spot], duration: Int)
   timed_scene_of(lines, splashes.map(at => splash_at(at, 1.0)), markers, duration)
 }
 
-pub fn timed_scene_of(lines: [Text], ice: List<Splash>, markers: [Spot], duration: Int) -> Scene {
+pub fn timed_scene_of(
+  lines: [Text],
+  ice: List<Splash>,
+  markers: [Spot],
+  duration: Int,
+  frames: Int = 4,
+) -> Scene {
   floats = markers.map(at => Marker { name: "Buoy", column: at.column, row: at.row })
   Scene.parse("""
     \{
-      "cell_size": 10, "duration": {duration}, "frames": 4, "arrival_height": 0.01,
+      "cell_size": 10, "duration": {duration}, "frames": {frames}, "arrival_height": 0.01,
       "splashes": {json.encode(ice)}, "markers": {json.encode(floats)},
       "depths": \{".": {400.0 / 9.81}, "~": {400.0 / 9.81}, "s": {100.0 / 9.81}},
       "map": {json.encode(lines)}
     }
     """)
+}
+
+// What the frame with this number shows.
+pub fn snapshot_of(scene: Scene, frame: Int) -> Snapshot {
+  var found: Snapshot? = none
+  playback.for_each_frame(scene, (number, snapshot) => if number == frame { found = snapshot })
+  found else panic("the scene has no such frame")
 }
 
 pub table Cell | symbol: Str {
