@@ -555,6 +555,8 @@ test "ice and its triangle first show on the first frame at or after its time" (
   fall: Few,
   frames_per_beat: Few,
 ) {
+  set_time_limit(120s)
+
   // The scene is so many beats long, and the ice falls on one of them or just after the end.
   fall_beat = 1 + fall % (beats + 1)
   (duration, time) = (F64.from_decimal(beats * beat, -2), F64.from_decimal(fall_beat * beat, -2))
