@@ -1,49 +1,42 @@
 # Notes
 
-## Open questions about the spec
-- **Should a badge make way for ice or another badge?** Each must show whole, and over its own cell,
-  which can't both hold when two are a few cells apart. Here "whole" means that the frame's edge cuts
-  none of it. So a badge may still cover ice or an earlier badge, as it does on a screen.
-
 ## Rules that must always hold
 1. Waves never cross land, and never enter a sealed lake. A sealed lake has no effect on the waves
-   outside it, except that its depth may set the time step. Water doesn't connect at a corner, so a
-   diagonal line of land seals a lake. Ice may fall into a lake, and those waves stay in it.
-   All this holds whatever a splash's radius.
+   outside it, except that its depth may set the time step, and a marker in it never affects the
+   warning for a splash outside it. Water doesn't connect at a corner, so a diagonal line of land
+   seals a lake. Ice may fall into a lake, and those waves stay in it. All this holds whatever a
+   splash's radius.
 2. The calculation never blows up: the time step is short enough for the deepest water.
 3. A marker's arrival is the first step at which it's above the chosen height. If it never is, it
    has no arrival. A trough isn't an arrival, and nor is exactly reaching the height. An arrival is
    never held back, however small the height.
 4. Waves slow down in shallows, bounce off cliffs and die away in the open sea. A cliff reflects,
    even behind sea.
-5. Nothing moves before the first ice falls, and no frame shows a splash before its own ice falls.
-6. A frame shows the same traces and arrivals that were measured. It shows no trace, arrival,
-   highest height or splash's mark before its time.
-7. A warning never changes standard output, a frame or the exit code. Only a box, a splash that's
-   too quick or in the open sea, or a thin sea gets one, and a scene that's refused gets only its
-   refusal.
-8. A title or a name is warned of exactly when it's drawn with a box.
-9. Using the period that a warning gives ends that warning. The exception is a period of over a
-   billion seconds, as with cells some 10,000 km wide: the warning still gives it, though a scene
-   that uses it is refused. A marker in a sealed lake never affects the warning for a splash outside
-   it.
-10. The scales tell the truth, to a pixel: equal heights are drawn equal on every chart, no trace
-    leaves its chart, and the bar and the ticks measure what they say.
-11. A screen never changes an arrival, a height or a warning. Each frame has the size and the scales
-    that the `Screen:` line gives.
-12. On a screen the whole map shows, with square cells, never turned. Nothing is cut off. The title,
-    clock, map, charts, axis, bar and key never overlap, and nor do their labels. Only badges and
-    ice are drawn over the map. Each badge stays over its own cell, even if it then covers another.
+5. A splash pushes aside its whole volume, no more and no less, whatever its radius. With no radius,
+   it raises only its own cell.
+6. Nothing moves before the first ice falls, and no frame shows a splash's waves before its own ice
+   falls. Ice and its triangle first show on the first frame at or after its time. Frame n is at
+   n × duration ÷ frames, and a tie goes by the decimals in the scene.
+7. A frame shows the same traces and arrivals that were measured. It shows no trace, arrival or
+   highest height before its time.
+8. The number of frames, their width and a screen never change an arrival, a height or a warning.
+9. The scales tell the truth, to a pixel: equal heights are drawn equal on every chart, no trace
+   leaves its chart, and the bar and the ticks measure what they say. On a screen, each frame has the
+   size and the scales that the `Screen:` line gives.
+10. A frame's edge never cuts a badge or a block of ice, at any width, and on a screen it cuts nothing
+    at all. Each badge and block is over its own cell, so a badge may cover ice or an earlier badge.
+11. On a screen the whole map shows, with square cells, never turned. On 1920x1080 and 1080x1920, it's
+    at least three fifths as wide as it would be with the screen to itself.
+12. On a screen the title, clock, map, charts, axis, bar and key never overlap, and nor do their
+    labels. Only badges and ice are drawn over the map.
 13. On a screen, capitals are at least a ninetieth of the shorter side high. Only a title over 40
     characters, a name over 20 or a number over seven digits may shrink further.
-14. On 1920x1080 and 1080x1920, the map is at least three fifths as wide as it would be with the
-    screen to itself.
-15. A splash pushes aside its whole volume, no more and no less, whatever its radius.
-16. A splash with no radius raises only its own cell.
-17. No badge or block of ice is cut off by a frame's edge, at any width or on any screen. Each is
-    over its own cell.
-18. Ice and its triangle first show on the first frame at or after its time. Frame n is at
-    n × duration ÷ frames, and a tie goes by the decimals in the scene.
+14. A warning never changes standard output, a frame or the exit code. A title or a name gets one
+    exactly when it's drawn with a box. The only others are for a splash that's too quick or in the
+    open sea, and for a thin sea. A scene that's refused gets only its refusal.
+15. Using the period that a warning gives ends that warning. The exception is a period of over a
+    billion seconds, as with cells some 10,000 km wide: the warning still gives it, though a scene
+    that uses it is refused.
 
 ## Other rules that a user would notice
 - Sizes, depths, volumes, periods, the duration and the arrival height must be from 0.001 to a
@@ -55,13 +48,13 @@
 - A number with over 15 significant digits may be rounded as it's read, before any tie is judged.
 - A scene is refused if it has an unknown field, rows of unequal width or no water. It may have no
   splashes or no markers.
-- The time step lets a wave cross 0.65 of a cell in the deepest water, even if that's in a lake. The
-  number of frames and their width never change an arrival.
+- The time step lets a wave cross 0.65 of a cell in the deepest water.
 - Step 0 is the calm start. The last frame is at the scene's end, and no arrival is after that.
   A frame that falls between two steps shows a blend of them, without the ice that has yet to fall.
 - Only the open sea takes energy from the waves, so a closed basin never calms down. Its damping
   builds up over 16 cells from the nearest other water, counted by sea and never across land. A
-  thinner sea works fully only at the map's edge.
+  thinner sea lets waves out only at the map's edge, and even there it echoes those that meet it at a
+  slant.
 - The waves are linear: they never break, and a trough may be lower than the bed.
 - A time is printed and drawn with three significant digits, or as many more as it takes to tell one
   step from the next.
