@@ -19,7 +19,7 @@ test "an arrival's time, printed or drawn, is nearer to its own step than to any
   (_, drawn) = arrival_label(trace, step, time_step)
   seconds = drawn.strip_suffix(" s")?.to_float() else panic("not a time")
   expect (seconds / time_step).is_near(F64(step), 0.500001)
-  printed = report.summary(Scene.parse(cove), Survey { time_step, traces: [trace] })
+  printed = report.summary(cove.scene(), Survey { time_step, traces: [trace] })
   expect printed.contains("arrives at {drawn} (step {step})")
 }
 
@@ -101,7 +101,7 @@ test "on every chart of a screen, a height reads true against the marks and a ti
 
 // What a chart shows after "highest", once it's checked against what's printed.
 fn highest_reading(height: F64) -> Text {
-  scene = Scene.parse(cove)
+  scene = cove.scene()
   survey = Survey { time_step: 1.0, traces: [Trace { heights: [0.0, height], arrival: none }] }
   scales = Scales.new(scene, survey)
   area = layout.Layout.of_width(scene, 960).chart(0)

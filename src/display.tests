@@ -1,11 +1,12 @@
-import json
 import shading { Rgb }
 import ./exhibit { Exhibit, Numbers, Words, holds, ink_of, map_area, overlap, touched_by }
 import ./lettering
 import ./palette { marker_color, panel }
 import ./pen { Area }
 import ./playback
-import ./samples { cove, scene_of, snapshot_of, splash_at, spot, timed_scene_of }
+import ./samples {
+  Design, Ice, cove, depths_of, marker_at, scene_of, snapshot_of, splash_at, spot, timed_scene_of,
+}
 import ./screen { Screen }
 import ./simulation { Trace }
 
@@ -17,7 +18,7 @@ fn picture(scene: Scene, survey: Survey, step: Int) -> Canvas {
 }
 
 test "a frame shows no arrival before its step, and shows it at that step" {
-  scene = Scene.parse(cove)
+  scene = cove.scene()
   survey = simulation.survey(scene)
   arrival = survey.traces[0].arrival else panic("the buoy is reached")
   var without = copy survey
@@ -73,19 +74,15 @@ test "a block of ice shows from the time that it falls" {
 
 // The next tests read frames of this scene. Each step is 120 pixels wide, from column 260 on,
 // and the charts' calm levels are at `calm_rows`.
-const three_floats = """
-  \{
-    "title": "Three floats", "cell_size": 10, "duration": 10, "frames": 1, "arrival_height": 1,
-    "splashes": [],
-    "markers": [
-      \{"name": "Pier", "column": 9, "row": 0},
-      \{"name": "Kayak", "column": 2, "row": 0},
-      \{"name": "Cove", "column": 20, "row": 0}
-    ],
-    "depths": \{".": 1},
-    "map": ["........................"]
-  }
-  """
+const three_floats = Design {
+  title: "Three floats",
+  duration: 10.0,
+  frames: 1,
+  arrival_height: 1.0,
+  markers: [marker_at("Pier", 9, 0), marker_at("Kayak", 2, 0), marker_at("Cove", 20, 0)],
+  depths: depths_of([(".", 1.0)]),
+  map: [".".repeat(24)],
+}
 
 const calm_rows = [144, 192, 240]
 
@@ -99,7 +96,7 @@ fn pixel_at(point: Vec2) -> Spot { spot(point.x.to_int_clamped(), point.y.to_int
 
 // The frame that's 1 s after this step.
 fn frame_of_three_floats(step: Int) -> Grid<Rgb> {
-  scene = Scene.parse(three_floats)
+  scene = three_floats.scene()
   survey = Survey {
     time_step: 2.5,
     traces: [
@@ -283,7 +280,7 @@ test "every block of ice shows over its own cell from its own time, in any order
 
 test "a wide splash is drawn as the same block of ice, with the same mark on the axis" {
   block = splash_at(spot(1, 0), 1.0)
-  wide = scene.Splash { ..block, radius: 20.0 }
+  wide = Ice { ..block, radius: 20.0 }
   [plain, spread] = [block, wide].map(
     splash => timed_scene_of(["...."], [splash], [spot(3, 0)], 10)
   ) else panic("two scenes")
@@ -498,18 +495,15 @@ test "nor is one where cells are smaller than pixels, or the map only just fills
 
 // One row of water, with a buoy in column 4. Each fall is a column and a time.
 fn film_of(duration: F64, frames: Int, columns: Size, falls: [(Int, F64)]) -> Scene {
-  ice = falls.map(((column, time)) => scene.Splash {
-    ..splash_at(spot(column, 0), time),
-    volume: 400.0,
-  })
-
-  Scene.parse("""
-    \{
-      "cell_size": 10, "duration": {duration}, "frames": {frames}, "arrival_height": 0.05,
-      "splashes": {json.encode(ice)}, "markers": [\{"name": "Buoy", "column": 4, "row": 0}],
-      "depths": \{".": 40}, "map": ["{".".repeat(columns)}"]
-    }
-    """)
+  Design {
+    duration,
+    frames,
+    arrival_height: 0.05,
+    splashes: falls.map(((column, time)) => Ice { column, row: 0, time, volume: 400.0 }),
+    markers: [marker_at("Buoy", 4, 0)],
+    depths: depths_of([(".", 40.0)]),
+    map: [".".repeat(columns)],
+  }.scene()
 }
 
 // A splash's block and its triangle are both on this frame, and neither is on the one before.

@@ -1,13 +1,12 @@
 // Scenes whose texts and numbers are as long as they can be, and ways to see where things are
 // drawn.
-import json
 import shading { vec2 }
 import ./canvas { Canvas }
 import ./grid { Grid }
 import ./layout { Layout }
 import ./pen { Area, Label, Pen }
 import ./playback { Snapshot }
-import ./samples { splash_at, spot }
+import ./samples { Design, depths_of, splash_at, spot }
 import ./scene { Marker, Scene }
 import ./simulation { Survey, Trace }
 
@@ -47,16 +46,17 @@ pub fn Exhibit.scene(self) -> Scene {
     row: corners[index % 4].row,
   })
 
-  ice = List.filled_by(4, index => splash_at(corners[index], F64(index % 2) * @numbers.duration))
-  Scene.parse("""
-    \{
-      "title": "{@words.title.repeat(@words.repeats)}", "frames": 1, "arrival_height": 0.001,
-      "cell_size": {@numbers.cell_size}, "duration": {@numbers.duration},
-      "splashes": {json.encode(ice)}, "markers": {json.encode(markers)},
-      "depths": \{".": {@numbers.depth}},
-      "map": {json.encode(List.filled(@rows, ".".repeat(@columns)))}
-    }
-    """)
+  Design {
+    title: @words.title.repeat(@words.repeats),
+    cell_size: @numbers.cell_size,
+    duration: @numbers.duration,
+    frames: 1,
+    arrival_height: 0.001,
+    splashes: List.filled_by(4, at => splash_at(corners[at], F64(at % 2) * @numbers.duration)),
+    markers,
+    depths: depths_of([(".", @numbers.depth)]),
+    map: List.filled(@rows, ".".repeat(@columns)),
+  }.scene()
 }
 
 pub fn Exhibit.survey(self) -> Survey {

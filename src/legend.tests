@@ -67,7 +67,7 @@ test "the key has the map's own colors, from the shallowest to the deepest, and 
 }
 
 test "each of the key's labels is next to its own color" {
-  scene = Scene.parse(samples.cove)
+  scene = samples.cove.scene()
   legend = legend_of(scene, Layout.of_width(scene, 960))
   swatches: List<(F32, Text)> = [
     (legend.ramp.low.x, "[ramp]"),

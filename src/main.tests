@@ -1,7 +1,8 @@
 // These tests run the real main on a simulated machine.
 import json
 import server/scenarios { CommandResult, read_file, read_file_bytes, run_command, write_file }
-import ./samples { cove }
+
+const cove = scene.cove_text
 
 fn with_tool(commands: fn()) {
   scenarios.run(main, autostart: false, files: [("cove.json", cove)], commands)

@@ -1,8 +1,8 @@
-import ./samples { Draft, cove, splash_at, spot, timed_scene_of }
+import ./samples { Design, Draft, Ice, cove, splash_at, spot, timed_scene_of }
 
 test "frames are evenly spaced, and show the water that the markers measured" {
   frames = each(1, 3, 100)  // 100 is more than there are steps.
-  scene = Scene.parse(cove.replace(`"frames": 3`, "\"frames\": {frames}"))
+  scene = Design { ..cove, frames }.scene()
   survey = simulation.survey(scene)
   measured = survey.traces[0].heights
   var shown = 0
@@ -25,7 +25,7 @@ test "frames are evenly spaced, and show the water that the markers measured" {
 test "no frame shows a wave before the first ice falls, even within the same step" {
   // The frames are 0.25 s apart, and the steps 0.325 s. The second frame comes just before the
   // fall.
-  ice = [splash_at(spot(1, 0), 0.9), scene.Splash { ..splash_at(spot(0, 0), 0.55), period: 0.1 }]
+  ice = [splash_at(spot(1, 0), 0.9), Ice { ..splash_at(spot(0, 0), 0.55), period: 0.1 }]
   var has_waves = List<Bool>()
   for_each_frame(timed_scene_of([".."], ice, [], 1), (_, snapshot) => {
     has_waves.push(snapshot.heights.at(spot(0, 0)) != 0.0)
@@ -45,7 +45,7 @@ test "on any scene, every frame up to the first fall is flat" (draft: Draft) {
 
 test "a lake is flat until its own ice falls, though ice has fallen elsewhere" {
   // The second frame is at 0.5 s, between the steps at 0.325 s and 0.65 s.
-  ice = [splash_at(spot(0, 0), 0.0), scene.Splash { ..splash_at(spot(2, 0), 0.55), period: 0.1 }]
+  ice = [splash_at(spot(0, 0), 0.0), Ice { ..splash_at(spot(2, 0), 0.55), period: 0.1 }]
   var has_waves = List<Bool>()
   for_each_frame(timed_scene_of([".#."], ice, [], 1), (_, snapshot) => {
     has_waves.push(snapshot.heights.at(spot(2, 0)) != 0.0)
@@ -62,18 +62,21 @@ fn snapshots_of(scene: Scene) -> List<Snapshot> {
 
 test "each frame is just as it would be without the ice that has yet to fall" (draft: Draft) {
   // These fall between the steps: before a frame, at one and after one.
-  ice = draft.falls.map(fall => scene.Splash {
-    ..splash_at(spot(fall.place.column, fall.place.row), [0.1, 0.3, 0.5, 0.6, 0.8][fall.lateness]),
-    period: F64(1 + fall.size),
-    radius: fall.radius(),
+  ice = draft.splashes.map(splash => Ice {
+    column: splash.place.column,
+    row: splash.place.row,
+    time: [0.1, 0.3, 0.5, 0.6, 0.8][splash.lateness],
+    period: F64(1 + splash.size),
+    radius: splash.radius(),
   })
 
-  for index, snapshot in snapshots_of(timed_scene_of(draft.lines(), ice, [], 1)) {
-    fallen = ice.filter(splash => splash.time < snapshot.time)
-    without = snapshots_of(timed_scene_of(draft.lines(), fallen, [], 1))[index]
+  scene = timed_scene_of(draft.lines(), ice, [], 1)
+  for index, snapshot in snapshots_of(scene) {
+    earlier = ice.filter(splash => splash.time < snapshot.time)
+    without = snapshots_of(timed_scene_of(draft.lines(), earlier, [], 1))[index]
 
     // Ice that falls just at the frame is drawn, though it hasn't moved the water yet.
-    expect snapshot
-      == Snapshot { ..without, fallen: ice.filter(splash => splash.time <= snapshot.time) }
+    fallen = scene.splashes.filter(splash => splash.time <= snapshot.time)
+    expect snapshot == Snapshot { ..without, fallen }
   }
 }

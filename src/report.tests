@@ -1,4 +1,4 @@
-import ./samples { cove }
+import ./samples { Design, Ice, cove, marker_at }
 import ./simulation
 
 const two_arrivals = Survey {
@@ -10,7 +10,7 @@ const two_arrivals = Survey {
 }
 
 test "each marker's line has its own arrival, and its highest crest" {
-  expect summary(Scene.parse(cove), two_arrivals).lines() == [
+  expect summary(cove.scene(), two_arrivals).lines() == [
     "Time step: 2.50 s",
     "Buoy: arrives at 7.50 s (step 3), highest 2.00 m",
     "Lake: arrives at 2.50 s (step 1), highest 3.00 m",
@@ -18,19 +18,21 @@ test "each marker's line has its own arrival, and its highest crest" {
 }
 
 test "a marker's name can't add a line, or control the terminal" {
-  text = summary(Scene.parse(cove.replace("Buoy", `A\nB\u001b[2J`)), two_arrivals)
+  var design = copy cove
+  design.markers[0].name = "A\nB\u{1b}[2J"
+  text = summary(design.scene(), two_arrivals)
   expect text.lines().size == 3 and not text.has(0x1b)
 }
 
 test "an arrival late in a scene isn't printed as coming before the ice fell" {
-  late = Scene.parse(
-    cove
-      .replace(`"cell_size": 10`, `"cell_size": 1`)
-      .replace(`"duration": 12`, `"duration": 101`)
-      .replace(`"time": 2`, `"time": 100.1`)
-      .replace(`"period": 4`, `"period": 0.5`)
-      .replace(`"column": 9`, `"column": 2`)
-  )
+  late = Design {
+    ..cove,
+    cell_size: 1.0,
+    duration: 101.0,
+    splashes: [Ice { ..cove.splashes[0], time: 100.1, period: 0.5 }],
+    markers: [marker_at("Buoy", 2, 1), cove.markers[1]],
+  }.scene()
+
   line = summary(late, simulation.survey(late)).lines()[1]
   expect line.words().get(3)?.to_float() is some(time) and 100.1 < time < 100.3
 }

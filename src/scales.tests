@@ -1,4 +1,4 @@
-import ./samples { cove, scene_of }
+import ./samples { Design, cove, depths_of, scene_of }
 import ./simulation
 
 test "the round numbers are 1, 2 and 5 times each power of ten, in order" {
@@ -69,11 +69,19 @@ test "the bar goes by the map's longer side, whichever that is" {
 }
 
 test "lakes and sea count as depths, but not land or a depth that the map doesn't use" {
-  scene = Scene.parse(
-    cove
-      .replace(`"~": 40`, `"~": 60, "l": 2.25, "x": 300, "y": 1`)
-      .replace("######sss#####", "######lll#####")
-  )
+  scene = Design {
+    ..cove,
+    depths: depths_of([
+      (".", 40.0),
+      ("s", 10.0),
+      ("~", 60.0),
+      ("l", 2.25),
+      ("x", 300.0),
+      ("y", 1.0),
+    ]),
+    map: cove.map[..4] + List.filled(2, "######lll#####"),
+  }.scene()
+
   scales = Scales.new(scene, simulation.survey(scene))
   expect (scales.shallowest, scales.deepest) == (2.25, 60.0)
 }

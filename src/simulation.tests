@@ -1,5 +1,5 @@
 import ./grid { Grid, Spot }
-import ./samples { Cell, Choice, Draft, cove, scene_of, splash_at, spot, timed_scene_of }
+import ./samples { Cell, Choice, Draft, Ice, cove, scene_of, splash_at, spot, timed_scene_of }
 
 fn arrival_times(scene: Scene) -> List<F64> {
   measured = survey(scene)
@@ -13,7 +13,7 @@ test "an arrival is the first step above the level, and a tie or a trough isn't 
 }
 
 test "a trace has its marker's height at each step up to the end of the scene" {
-  scene = Scene.parse(cove)
+  scene = cove.scene()
   measured = survey(scene)
   var water = Waves.calm(scene.fjord), buoy = List<F64>()
   while F64(water.step) * water.time_step <= 12.0 {
@@ -69,7 +69,7 @@ test "each block falls at its own time and sinks fully, in whatever order they'r
 
 test "a block bobs three times, about a period apart" {
   period = each(8.0, 20.0)
-  block = Splash { ..splash_at(spot(0, 0), 5.0), period }
+  block = Ice { ..splash_at(spot(0, 0), 5.0), period }
   heights = survey(timed_scene_of(["."], [block], [spot(0, 0)], 100)).traces[0].heights
   var crests = List<Int>()
   for step in 1..heights.size - 1 {
@@ -93,7 +93,7 @@ fn heights_after(scene: Scene, steps: Int) -> Grid<F64> {
 test "the waves of several splashes are the sum of those that each makes alone" (draft: Draft) {
   scene = draft.scene()
   alone =
-    scene.splashes.map(splash => heights_after(timed_scene_of(draft.lines(), [splash], [], 10), 20))
+    draft.ice().map(splash => heights_after(timed_scene_of(draft.lines(), [splash], [], 10), 20))
   heights_after(scene, 20).for_each((at, height) => {
     expect height.is_near(alone.sum(heights => heights.at(at)), 1e-9)
   })
@@ -102,18 +102,18 @@ test "the waves of several splashes are the sum of those that each makes alone" 
 test "on any map without sea, the water gains just the volume of the ice, whatever its radius" (
   draft: Draft,
 ) {
-  ice = draft.scene().splashes
+  ice = draft.ice()
   scene = timed_scene_of(draft.lines().map(line => line.replace("~", ".")), ice, [], 30)
   var volume = 0.0
   heights_after(scene, 80).for_each((_, height) => volume += height * 100.0)
-  expect volume.is_near(ice.sum(splash => F64(splash.volume)), 1e-9)
+  expect volume.is_near(ice.sum(splash => splash.volume), 1e-9)
 }
 
 test "a wide splash raises its cells together by equal shares, in deep water, shallows or sea" {
   lines: List<Text> = ["s.~~", "s#~~"]
   block = splash_at(spot(1, 0), 0.0)
   whole = heights_after(timed_scene_of(lines, [block], [], 10), 1).at(spot(1, 0))
-  wide = timed_scene_of(lines, [Splash { ..block, radius: 10.0 }], [], 10)
+  wide = timed_scene_of(lines, [Ice { ..block, radius: 10.0 }], [], 10)
   expect whole > 0.001
   heights_after(wide, 1).for_each((at, height) => {
     expect if at.row == 0 and at.column < 3 {
@@ -125,14 +125,14 @@ test "a wide splash raises its cells together by equal shares, in deep water, sh
 }
 
 test "a lake within a splash's radius takes no share, and might as well be rock" {
-  block = Splash { ..splash_at(spot(2, 0), 1.0), radius: each(20.0, 1e9) }
+  block = Ice { ..splash_at(spot(2, 0), 1.0), radius: each(20.0, 1e9) }
   expect heights_after(timed_scene_of(["...#..", "..#..."], [block], [], 10), 30)
     == heights_after(timed_scene_of(["...###", "..####"], [block], [], 10), 30)
 }
 
 test "a wide splash's waves have to go around a spit" {
   lines = List.filled_by(21, row => ".{if row < 20 { "#" } else { "." }}.")
-  block = Splash { ..splash_at(spot(0, 0), 0.0), radius: 30.0 }
+  block = Ice { ..splash_at(spot(0, 0), 0.0), radius: 30.0 }
   [time] = arrival_times(timed_scene_of(lines, [block], [spot(2, 0)], 30)) else panic("one marker")
 
   // From the splash's rim, the way that hugs the spit's tip is 160 + 10 + 195 m, at 20 m/s.
@@ -141,17 +141,14 @@ test "a wide splash's waves have to go around a spit" {
 
 test "a scene that's wider and slower by the same factor has the same waves" {
   factor = each(0.125, 30.0)
-  scaled = survey(
-    Scene.parse(
-      cove
-        .replace(`"cell_size": 10`, "\"cell_size\": {10.0 * factor}")
-        .replace(`"duration": 12`, "\"duration\": {12.0 * factor}")
-        .replace(`"time": 2`, "\"time\": {2.0 * factor}")
-        .replace(`"period": 4`, "\"period\": {4.0 * factor}")
-        .replace(`"volume": 300`, "\"volume\": {300.0 * factor * factor}")
-    )
-  )
-  plain = survey(Scene.parse(cove))
+  var design = copy cove
+  design.cell_size *= factor
+  design.duration *= factor
+  design.splashes[0].time *= factor
+  design.splashes[0].period *= factor
+  design.splashes[0].volume *= factor * factor
+  scaled = survey(design.scene())
+  plain = survey(cove.scene())
   expect scaled.time_step.is_near(factor * plain.time_step, 1e-9)
   expect scaled.traces[0].arrival == plain.traces[0].arrival
   for step, height in plain.traces[0].heights {

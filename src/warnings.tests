@@ -1,17 +1,8 @@
-import json
 import ./fjord { Measure }
-import ./samples { Cell, Draft, scene_of, splash_at, spot, timed_scene_of }
-import ./scene { Marker }
+import ./samples { Cell, Design, Draft, Ice, depths_of, marker_at, scene_of, spot, timed_scene_of }
 
 fn about_names(title: Text, names: [Text]) -> List<Text> {
-  markers = names.map(name => Marker { name, column: 0, row: 0 })
-  about(Scene.parse("""
-    \{
-      "title": {json.encode(title)}, "markers": {json.encode(markers)}, "splashes": [],
-      "cell_size": 10, "duration": 1, "frames": 1, "arrival_height": 1,
-      "depths": \{".": 40}, "map": ["."]
-    }
-    """))
+  about(Design { title, markers: names.map(name => marker_at(name, 0, 0)), map: ["."] }.scene())
 }
 
 test "the title and then each marker gets one warning, for its first box" {
@@ -48,33 +39,30 @@ test "with no markers, each splash is judged at its own cell's depth, in order, 
     (1, 0.0, 10.0),
     (0, 1.0, 5.0),
     (1, 0.0, 9.99),
-  ].map(((column, time, period)) => Splash { ..splash_at(spot(column, 0), time), period })
+  ].map(((column, time, period)) => Ice { column, row: 0, time, period })
   expect about(timed_scene_of([".s~"], ice, [], 10))
     == [too_quick(0, "10.00"), too_quick(2, "5.00"), in_open_sea(2), too_quick(5, "10.00")]
 }
 
-fn about_splash(cell_size: F64, depth: F64, period: Str) -> List<Text> {
-  about(Scene.parse("""
-    \{
-      "cell_size": {cell_size}, "duration": 1, "frames": 1, "arrival_height": 1, "markers": [],
-      "splashes": [\{"column": 0, "row": 0, "time": 0, "volume": 1, "period": {period}}],
-      "depths": \{".": {depth}}, "map": ["."]
-    }
-    """))
+fn about_splash(cell_size: F64, depth: F64, period: F64) -> List<Text> {
+  ice = Ice { column: 0, row: 0, time: 0.0, period }
+  about(
+    Design { cell_size, splashes: [ice], depths: depths_of([(".", depth)]), map: ["."] }.scene()
+  )
 }
 
 test "waves of exactly ten cells get no warning, and theirs is the period to use" {
   for hundredths in 1..=2000 {
     // In 9.81 m of water, waves travel at 9.81 m/s.
     (cell_size, period) = (F64(981 * hundredths) / 1e5, F64(hundredths) / 100.0)
-    expect about_splash(cell_size, 9.81, "{period}") == []
-    expect about_splash(cell_size, 9.81, "{period - 1e-12}") == [too_quick(0, period.to_fixed(2))]
+    expect about_splash(cell_size, 9.81, period) == []
+    expect about_splash(cell_size, 9.81, period - 1e-12) == [too_quick(0, period.to_fixed(2))]
   }
 }
 
 fn check_advice(cell_size: Measure, depth: Measure) {
   cells_per_second = (9.81 * depth).sqrt() / cell_size
-  [warning] = about_splash(cell_size, depth, "0.001") else {
+  [warning] = about_splash(cell_size, depth, 0.001) else {
     expect 0.001 * cells_per_second > 10.0 - 1e-13
     return
   }
@@ -84,9 +72,9 @@ fn check_advice(cell_size: Measure, depth: Measure) {
   expect period * cells_per_second > 10.0 - 1e-13
   expect (period - 0.01) * cells_per_second < 10.0
   if period <= 1e9 {
-    expect about_splash(cell_size, depth, advice) == []
+    expect about_splash(cell_size, depth, period) == []
   } else {
-    expect about_splash(cell_size, depth, advice) fails fjord.Mistake { .. }
+    expect about_splash(cell_size, depth, period) fails fjord.Mistake { .. }
   }
 }
 
@@ -230,13 +218,13 @@ test "a splash is too quick just when its waves are under ten cells at it or at 
 
   (lines, scene) = (parted.lines(), parted.scene())
   markers = scene.markers.map(marker => marker.spot())
-  var expected = List<Text>(), slowed = List<Splash>()
+  var expected = List<Text>(), slowed = parted.ice()
   for index, splash in scene.splashes {
     // Ten cells take 5 s in the deep water and the sea, and 10 s in the shallows.
     has_shallows = cells_that_count(scene, splash).any(at => lines[at.row][at.column] == 's')
     least = if has_shallows { 10.0 } else { 5.0 }
     if splash.period < least { expected.push(too_quick(index, least.to_fixed(2))) }
-    slowed.push(Splash { ..splash, period: least })
+    slowed[index].period = least
   }
 
   expect about(scene).filter(line => line.contains("too quick")) == expected
