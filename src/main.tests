@@ -1,10 +1,11 @@
 // These tests run the real main on a simulated machine.
 import json
 import server/scenarios { CommandResult, read_file, read_file_bytes, run_command, write_file }
+import ./samples { Design }
 
 const cove = scene.cove_text
 
-fn with_tool(commands: fn()) {
+pub fn with_tool(commands: fn()) {
   scenarios.run(main, autostart: false, files: [("cove.json", cove)], commands)
 }
 
@@ -124,12 +125,21 @@ const channel = """
 
 const channel_summary = "Time step: 0.328 s\nBuoy: arrives at 6.89 s (step 21), highest 1.27 m\n"
 
+pub fn run_scene(design: Design, options: Str = "") -> CommandResult {
+  play(design.json(), options)
+}
+
+// What standard error gets for these warnings.
+pub fn warned_of(troubles: [Text]) -> Text {
+  troubles.map(trouble => "ripples: warning: {trouble}\n").join("")
+}
+
 fn play(scene: Str, options: Str = "") -> CommandResult {
   write_file("scene.json", scene)
   run_command("scene.json {options}")
 }
 
-const filming = "--out film --width 320"
+pub const filming = "--out film --width 320"
 
 fn too_quick(index: Int, period: Str) -> Text {
   "ripples: warning: splashes[{index}]: too quick for the grid, use a period of {period} s or more\n"
@@ -432,139 +442,6 @@ test "a screen changes no arrival, height or warning" with scenarios {
   })
 }
 
-// A scene of 30 s, with cells of 10 m. Each marker is a name, a column and a row.
-fn scene_with(splashes: [Str], markers: [(Str, Int, Int)], lines: List<Text>) -> Text {
-  floats = markers.map(((name, column, row)) => scene.Marker { name, column, row })
-  """
-    \{
-      "cell_size": 10, "duration": 30, "frames": 2, "arrival_height": 0.1,
-      "splashes": [{splashes.join(", ")}], "markers": {json.encode(floats)},
-      "depths": \{".": 40, "s": 10, "~": 40}, "map": {json.encode(lines)}
-    }
-    """
-}
-
-fn open_water_with(splashes: [Str]) -> Text {
-  markers = [("Under the ice", 6, 6), ("Rim", 9, 10), ("Buoy", 18, 6)]
-  scene_with(splashes, markers, List.filled(13, "....................~~"))
-}
-
-const wide_block = `{"column": 6, "row": 6, "time": 0, "volume": 9000, "period": 8, "radius": 50}`
-
-test "a wide splash is spread as far as its radius, and exactly that far counts" with scenarios {
-  stdout = """
-    Time step: 0.328 s
-    Under the ice: arrives at 1.97 s (step 6), highest 1.81 m
-    Rim: arrives at 2.30 s (step 7), highest 1.07 m
-    Buoy: arrives at 6.23 s (step 19), highest 1.05 m
-
-    """
-  narrower = stdout.replace("1.81", "2.08").replace("1.07", "1.23").replace("1.05", "1.22")
-  with_tool(() => {
-    expect play(open_water_with([wide_block])) == CommandResult { stdout }
-    expect play(open_water_with([wide_block]).replace(": 50", ": 49.9"))
-      == CommandResult { stdout: narrower }
-  })
-}
-
-test "a radius that's 0, under a cell's width or left out covers one cell" with scenarios {
-  scene = open_water_with([
-    `{"column": 6, "row": 6, "time": 0, "volume": 9000, "period": 8, "radius": 0}`,
-    `{"column": 9, "row": 10, "time": 6, "volume": 3000, "period": 8, "radius": 9.9}`,
-    `{"column": 2, "row": 2, "time": 12, "volume": 2000, "period": 8}`,
-  ])
-  stdout = """
-    Time step: 0.328 s
-    Under the ice: arrives at 0.656 s (step 2), highest 6.25 m
-    Rim: arrives at 3.61 s (step 11), highest 1.06 m
-    Buoy: arrives at 7.22 s (step 22), highest 2.47 m
-
-    """
-  with_tool(() => { expect play(scene) == CommandResult { stdout } })
-}
-
-const ice_front: List<Text> = List.filled(7, "**..................~~")
-
-test "the glacier and what's off the map take no share of a splash" with scenarios {
-  scene = scene_with(
-    [`{"column": 2, "row": 0, "time": 0, "volume": 3000, "period": 8, "radius": 25}`],
-    [("Ice front", 2, 0), ("Pier", 15, 6)],
-    ice_front + ["#".repeat(22)],
-  )
-  stdout = """
-    Time step: 0.328 s
-    Ice front: arrives at 1.31 s (step 4), highest 3.54 m
-    Pier: arrives at 7.88 s (step 24), highest 1.91 m
-    Screen: 640 by 480, heights to 5 m, ticks every 5 s, bar of 50 m, depths 40 to 40 m
-
-    """
-  with_tool(() => {
-    expect play(scene, "--out film --screen 640x480") == CommandResult { stdout }
-  })
-}
-
-test "wide splashes add up where they overlap, and the shallows that they cover get no warning"
-    with scenarios {
-  scene = scene_with(
-    [
-      `{"column": 11, "row": 3, "time": 4, "volume": 2000, "period": 8, "radius": 20}`,
-      `{"column": 8, "row": 3, "time": 0, "volume": 4000, "period": 8, "radius": 30}`,
-    ],
-    [("Between", 10, 3), ("Cove", 0, 0), ("Sea", 13, 3)],
-    List.filled(7, "......sss...~~~~"),
-  )
-  stdout = """
-    Time step: 0.328 s
-    Between: arrives at 1.97 s (step 6), highest 0.951 m
-    Cove: arrives at 5.25 s (step 16), highest 1.44 m
-    Sea: arrives at 3.28 s (step 10), highest 0.528 m
-
-    """
-  stderr =
-    "ripples: warning: splashes[1]: too quick for the grid, use a period of 10.10 s or more\n"
-  with_tool(() => {
-    expect play(scene) == CommandResult { stdout, stderr }
-
-    // Now the first one covers shallows too.
-    expect play(scene.replace(`"radius": 20`, `"radius": 50`)).stderr == stderr
-  })
-}
-
-test "the largest radius raises a whole pool as one" with scenarios {
-  scene = scene_with(
-    [`{"column": 1, "row": 1, "time": 2, "volume": 1000, "period": 8, "radius": 1000000000}`],
-    [("Near", 1, 1), ("Far", 5, 4)],
-    ["#######", "#.....#", "#.....#", "#.....#", "#.....#", "#######"],
-  )
-  stdout = """
-    Time step: 0.328 s
-    Near: arrives at 4.27 s (step 13), highest 0.753 m
-    Far: arrives at 4.27 s (step 13), highest 0.753 m
-
-    """
-  with_tool(() => { expect play(scene) == CommandResult { stdout } })
-}
-
-test "a negative radius is refused, and so is a splash on land whose radius reaches water"
-    with scenarios {
-  on_land = scene_with(
-    [`{"column": 1, "row": 3, "time": 0, "volume": 9000, "period": 8, "radius": 30}`],
-    [("Pier", 15, 6)],
-    ice_front,
-  )
-  with_tool(() => {
-    expect play(open_water_with([wide_block]).replace(": 50", ": -1")) == CommandResult {
-      exit_code: 2,
-      stderr: "ripples: \"splashes[0].radius\": must be from 0 to 1000000000\n",
-    }
-
-    expect play(on_land) == CommandResult {
-      exit_code: 2,
-      stderr: "ripples: splashes[0]: column 1, row 3 is on land\n",
-    }
-  })
-}
-
 test "a splash is judged by the shallowest marker in its water, and not by one in a tarn"
     with scenarios {
   scene = """
@@ -703,30 +580,6 @@ test "badges and ice in the map's first and last columns stay clear of the frame
     // Only the badges' rings and the ice have this much red.
     for column in [0, 959] {
       expect not pixels.chunks(3 * 960).any(row => row[3 * column] > 240)
-    }
-  })
-}
-
-test "ice at a frame's time, or just after one, arrives as any other does" with scenarios {
-  one_block = """
-    \{
-      "cell_size": 10, "duration": 100, "frames": 100, "arrival_height": 0.05,
-      "splashes": [\{"column": 1, "row": 0, "time": 29, "volume": 400, "period": 8}],
-      "markers": [\{"name": "Buoy", "column": 4, "row": 0}], "depths": \{".": 40}, "map": ["....."]
-    }
-    """
-  two_blocks = one_block
-    .replace(`100, "frames": 100`, `6.3, "frames": 9`)
-    .replace("29", "2.1")
-    .replace("8}]", `8}, {"column": 7, "row": 0, "time": 4.201, "volume": 400, "period": 8}]`)
-    .replace(".....", ".........")
-  with_tool(() => {
-    expect play(one_block) == CommandResult {
-      stdout: "Time step: 0.328 s\nBuoy: arrives at 31.8 s (step 97), highest 2.46 m\n",
-    }
-
-    expect play(two_blocks, filming) == CommandResult {
-      stdout: "Time step: 0.328 s\nBuoy: arrives at 4.92 s (step 15), highest 0.471 m\n",
     }
   })
 }

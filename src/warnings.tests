@@ -22,7 +22,7 @@ test "an accent that's left off gets no warning, and nor does an empty name" {
   expect about_names("Hạ Long", ["C\u{35c}", "\u{309}", ""]) == []
 }
 
-fn too_quick(index: Int, period: Str) -> Text {
+pub fn too_quick(index: Int, period: Str) -> Text {
   "splashes[{index}]: too quick for the grid, use a period of {period} s or more"
 }
 
