@@ -58,11 +58,21 @@ test "it saves the frames in place of old ones, and leaves other files alone" wi
   })
 }
 
-fn saved_frames(count: Size) -> List<List<u8>> {
+pub fn saved_frames(count: Size) -> List<List<u8>> {
   List.filled_by(
     count,
     index => read_file_bytes("film/frame-000{index + 1}.ppm") else panic("a frame is missing"),
   )
+}
+
+// Each saved frame is the one that's drawn for its number.
+pub fn check_saved_frames(scene: Scene, layout: Layout) {
+  survey = simulation.survey(scene)
+  display = Display.new(scene, survey, layout)
+  frames = saved_frames(scene.frames)
+  playback.for_each_frame(scene, (number, snapshot) => {
+    expect frames[number - 1] == display.frame(snapshot).ppm()
+  })
 }
 
 // The color in the middle of one of the cove's cells, in a frame that's 432 pixels wide. Its
@@ -93,14 +103,10 @@ test "the film shows moving waves once the ice has fallen, and none on land or i
 test "each file holds the frame of its own number, drawn from the survey that's printed"
     with scenarios {
   scene = Scene.parse(cove)
-  survey = simulation.survey(scene)
-  screen = Display.new(scene, survey, Layout.of_width(scene, 320))
+  summary = report.summary(scene, simulation.survey(scene))
   with_tool(() => {
-    expect run_command("cove.json --out film --width 320").stdout == report.summary(scene, survey)
-    frames = saved_frames(3)
-    playback.for_each_frame(scene, (number, snapshot) => {
-      expect frames[number - 1] == screen.frame(snapshot).ppm()
-    })
+    expect run_command("cove.json --out film --width 320").stdout == summary
+    check_saved_frames(scene, Layout.of_width(scene, 320))
   })
 }
 
@@ -258,178 +264,6 @@ test "a scene that's refused gets only its refusal" with scenarios {
   with_tool(() => {
     expect play(scene)
       == CommandResult { exit_code: 2, stderr: "ripples: markers[0]: column 0, row 1 is on land\n" }
-  })
-}
-
-const small_cove = """
-  \{
-    "title": "A small cove", "cell_size": 10, "duration": 30, "frames": 3, "arrival_height": 0.05,
-    "splashes": [\{"column": 2, "row": 2, "time": 1, "volume": 400, "period": 8}],
-    "markers": [\{"name": "Buoy", "column": 15, "row": 2}, \{"name": "Lake", "column": 9, "row": 6}],
-    "depths": \{".": 40, "s": 10, "~": 40},
-    "map": [
-      "##################~~", "**................~~", "**................~~", "**....sssss.......~~",
-      "###sssssssssss####~~", "####################", "#######sssss########"
-    ]
-  }
-  """
-
-test "a screen's frames have its size, and the scales of the caption that's printed last"
-    with scenarios {
-  set_time_limit(120s)
-  scene = Scene.parse(small_cove)
-  survey = simulation.survey(scene)
-  display = Display.new(scene, survey, Screen { width: 1920, height: 1080 }.layout_for(scene))
-  stdout = """
-    Time step: 0.328 s
-    Buoy: arrives at 9.52 s (step 29), highest 0.394 m
-    Lake: no arrival, highest 0 m
-    Screen: 1920 by 1080, heights to 0.5 m, ticks every 5 s, bar of 50 m, depths 10 to 40 m
-
-    """
-  with_tool(() => {
-    expect play(small_cove, "--screen 1920x1080 --out film") == CommandResult { stdout }
-    frames = saved_frames(3)
-    playback.for_each_frame(scene, (number, snapshot) => {
-      expect frames[number - 1].starts_with("P6\n1920 1080\n255\n")
-      expect frames[number - 1] == display.frame(snapshot).ppm()
-    })
-  })
-}
-
-test "the caption is printed without frames too, and its heights allow for a deep trough"
-    with scenarios {
-  scene = small_cove
-    .replace(`"duration": 30`, `"duration": 40`)
-    .replace(`"time": 1, "volume": 400, "period": 8`, `"time": 0, "volume": 1200, "period": 6`)
-    .replace(`15, "row": 2}, {"name": "Lake", "column": 9, "row": 6}`, `14, "row": 1}`)
-  stdout = """
-    Time step: 0.328 s
-    Buoy: arrives at 6.89 s (step 21), highest 0.919 m
-    Screen: 801 by 601, heights to 2 m, ticks every 5 s, bar of 50 m, depths 10 to 40 m
-
-    """
-  with_tool(() => {
-    expect play(scene, "--screen 801x601") == CommandResult { stdout }
-  })
-}
-
-test "the caption is printed without markers too, and an exact tie meets each limit"
-    with scenarios {
-  scene = """
-    \{
-      "cell_size": 0.1, "duration": 0.8, "frames": 1, "arrival_height": 0.05,
-      "splashes": [], "markers": [], "depths": \{".": 0.3},
-      "map": ["....................", "...................."]
-    }
-    """
-  stdout = """
-    Time step: 0.0379 s
-    Screen: 1440 by 480, heights to 0.05 m, ticks every 0.1 s, bar of 0.5 m, depths 0.3 to 0.3 m
-
-    """
-  with_tool(() => {
-    expect play(scene, "--screen 1440x480 --out film") == CommandResult { stdout }
-    expect saved_frames(1)[0].starts_with("P6\n1440 480\n")
-  })
-}
-
-// A channel that runs down the map, with twelve floats in it and a tarn beside it.
-fn long_channel(has_marker_in_tarn: Bool) -> Text {
-  var markers = List.filled_by(
-    12,
-    index => "\{\"name\": \"Float {index + 1}\", \"column\": 1, \"row\": {3 + 2 * index}}",
-  )
-  if has_marker_in_tarn { markers.push(`{"name": "Tarn", "column": 3, "row": 15}`) }
-  rows = `"#*###", ` + `"#.###", `.repeat(14) + `"#s#l#", `.repeat(2) + `"#.###", `.repeat(13)
-  """
-    \{
-      "cell_size": 12.5, "duration": 41, "frames": 2, "arrival_height": 0.1,
-      "splashes": [
-        \{"column": 1, "row": 1, "time": 0, "volume": 3000, "period": 9},
-        \{"column": 1, "row": 1, "time": 20, "volume": 1000, "period": 9}
-      ],
-      "markers": [{markers.join(", ")}],
-      "depths": \{".": 40, "s": 12.5, "~": 60, "l": 2.25, "x": 300},
-      "map": [{rows}"#~###", "#~###"]
-    }
-    """
-}
-
-const long_channel_summary = """
-  Time step: 0.335 s
-  Float 1: arrives at 2.34 s (step 7), highest 5.47 m
-  Float 2: arrives at 3.35 s (step 10), highest 5.50 m
-  Float 3: arrives at 4.69 s (step 14), highest 6.05 m
-  Float 4: arrives at 6.03 s (step 18), highest 6.92 m
-  Float 5: arrives at 7.03 s (step 21), highest 5.04 m
-  Float 6: arrives at 8.37 s (step 25), highest 5.86 m
-  Float 7: arrives at 9.71 s (step 29), highest 9.25 m
-  Float 8: arrives at 12.1 s (step 36), highest 5.48 m
-  Float 9: arrives at 13.1 s (step 39), highest 5.50 m
-  Float 10: arrives at 14.4 s (step 43), highest 5.52 m
-  Float 11: arrives at 15.7 s (step 47), highest 5.26 m
-  Float 12: arrives at 16.7 s (step 50), highest 5.11 m
-
-  """
-
-// The seventh float is in the shallows. The tarn is shallower still, but it's sealed off.
-const long_channel_warnings = too_quick(0, "11.29") + too_quick(1, "11.29")
-
-test "a screen holds twelve markers" with scenarios {
-  set_time_limit(120s)
-  caption =
-    "Screen: 1080 by 1920, heights to 10 m, ticks every 10 s, bar of 100 m, depths 2.25 to 60 m\n"
-  with_tool(() => {
-    expect play(long_channel(false), "--screen 1080x1920 --out film")
-      == CommandResult { stdout: long_channel_summary + caption, stderr: long_channel_warnings }
-    expect saved_frames(2).all(frame => frame.starts_with("P6\n1080 1920\n"))
-  })
-}
-
-test "thirteen markers are refused on a screen, with no warning, and old frames are left alone"
-    with scenarios {
-  with_tool(() => {
-    expect play(long_channel(true), "--out film") == CommandResult {
-      stdout: long_channel_summary + "Tarn: no arrival, highest 0 m\n",
-      stderr: long_channel_warnings,
-    }
-
-    frames = saved_frames(2)
-    for scene in [long_channel(true), long_channel(true).replace("Tarn", "ж")] {
-      for options in ["--screen 1920x1080 --out film", "--screen 1920x1080"] {
-        expect play(scene, options)
-          == CommandResult { exit_code: 2, stderr: "ripples: markers: a screen holds 12 at most\n" }
-      }
-    }
-
-    expect saved_frames(2) == frames
-  })
-}
-
-test "any other size of screen is refused by name, and so is a width beside one" with scenarios {
-  with_tool(() => {
-    for value in [
-      "1441x480",
-      "480x1441",
-      "479x480",
-      "480x479",
-      "4097x4096",
-      "4096x4097",
-      "1920",
-      "1920x",
-      "x1080",
-      "1920X1080",
-      "1920x1080x1",
-      "1920.0x1080",
-      "+1920x1080",
-      "-1920x1080",
-      "99999999999999999999x1080",
-      "1920x1080 --width 960",
-    ] {
-      result = play(small_cove, "--screen {value}")
-      expect (result.exit_code, result.stdout) == (2, "") and result.stderr.contains("--screen")
-    }
   })
 }
 
