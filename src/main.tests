@@ -118,19 +118,6 @@ test "frames that can't be saved end it with 3" with scenarios {
   })
 }
 
-// A channel from a glacier to the sea, with nothing to warn of.
-const channel = """
-  \{
-    "title": "A channel", "cell_size": 10, "duration": 30, "frames": 2, "arrival_height": 0.1,
-    "splashes": [\{"column": 1, "row": 1, "time": 0, "volume": 500, "period": 8}],
-    "markers": [\{"name": "Buoy", "column": 12, "row": 1}],
-    "depths": \{".": 40, "~": 40, "s": 10},
-    "map": ["######################", "*...................~~", "######################"]
-  }
-  """
-
-const channel_summary = "Time step: 0.328 s\nBuoy: arrives at 6.89 s (step 21), highest 1.27 m\n"
-
 pub fn run_scene(design: Design, options: Str = "") -> CommandResult {
   play(design.json(), options)
 }
@@ -146,165 +133,6 @@ fn play(scene: Str, options: Str = "") -> CommandResult {
 }
 
 pub const filming = "--out film --width 320"
-
-fn too_quick(index: Int, period: Str) -> Text {
-  "ripples: warning: splashes[{index}]: too quick for the grid, use a period of {period} s or more\n"
-}
-
-test "real names get no warning, and one with a box does, with or without frames" with scenarios {
-  (first, second, stderr) = each(
-    ("Porsáŋgu", "Buoy #2", ""),
-    ("Guođđu", "Pier жук", "ripples: warning: markers[1]: U+0436 is drawn as a box\n"),
-  )
-  scene = channel
-    .replace("A channel", "Øksfjordjøkelen “Jiehkki” 70° N")
-    .replace(
-      `"Buoy", "column": 12`,
-      "\"{first}\", \"column\": 8, \"row\": 1}, \{\"name\": \"{second}\", \"column\": 15",
-    )
-  stdout = """
-    Time step: 0.328 s
-    {first}: arrives at 4.92 s (step 15), highest 1.29 m
-    {second}: arrives at 8.53 s (step 26), highest 1.30 m
-
-    """
-  with_tool(() => {
-    expect play(scene, each("", filming)) == CommandResult { stdout, stderr }
-  })
-}
-
-test "a title with a box gets a warning" with scenarios {
-  with_tool(() => {
-    expect play(channel.replace("A channel", "Ice 🧊 氷"), each("", filming)) == CommandResult {
-      stdout: channel_summary,
-      stderr: "ripples: warning: title: U+1F9CA is drawn as a box\n",
-    }
-  })
-}
-
-test "a splash that's too quick gets a warning, until it has the period that's given"
-    with scenarios {
-  coarse = channel
-    .replace(`"cell_size": 10, "duration": 30`, `"cell_size": 50, "duration": 60`)
-    .replace(": 40", ": 100")
-    .replace("500", "5000")
-  with_tool(() => {
-    expect play(coarse.replace(`"period": 8`, `"period": 6.39`)) == CommandResult {
-      stdout: "Time step: 1.04 s\nBuoy: arrives at 18.7 s (step 18), highest 1.22 m\n",
-      stderr: "ripples: warning: splashes[0]: too quick for the grid, use a period of 15.97 s or more\n",
-    }
-
-    expect play(coarse.replace(`"period": 8`, `"period": 15.97`)).stderr == ""
-  })
-}
-
-test "a splash in the shallows gets a warning, and so does a deep one with a marker there"
-    with scenarios {
-  scene = channel
-    .replace("######################", "####################")
-    .replace(".........~~", "sssssssss")
-    .replace(`8}]`, `8}, {"column": 18, "row": 1, "time": 5, "volume": 500, "period": 8}]`)
-  with_tool(() => {
-    expect play(scene) == CommandResult {
-      stdout: "Time step: 0.328 s\nBuoy: arrives at 7.55 s (step 23), highest 2.32 m\n",
-      stderr: too_quick(0, "10.10") + too_quick(1, "10.10"),
-    }
-  })
-}
-
-// The channel, with this many cells of sea and then a cliff.
-fn closed_channel(sea_cells: Size) -> Text {
-  channel
-    .replace("~~", "{"~".repeat(sea_cells)}#")
-    .replace("#".repeat(22), "#".repeat(21 + sea_cells))
-}
-
-test "15 cells of sea before a cliff get a warning, and 16 don't" with scenarios {
-  stdout = channel_summary.replace("1.27", "1.28")
-  stderr = "ripples: warning: map: the sea at column 20, row 1 is too thin to soak waves up\n"
-  with_tool(() => {
-    expect play(closed_channel(15)) == CommandResult { stdout, stderr }
-    expect play(closed_channel(16)) == CommandResult { stdout }
-  })
-}
-
-fn channel_with_every_trouble() -> Text {
-  closed_channel(5)
-    .replace("A channel", "氷")
-    .replace("Buoy", "ж")
-    .replace(`"period": 8`, `"period": 2`)
-}
-
-test "the warnings come in order, and change no frame and nothing that's printed" with scenarios {
-  scene = Scene.parse(channel_with_every_trouble())
-  survey = simulation.survey(scene)
-  screen = Display.new(scene, survey, Layout.of_width(scene, 320))
-  stderr = """
-    ripples: warning: title: U+6C37 is drawn as a box
-    ripples: warning: markers[0]: U+0436 is drawn as a box
-    ripples: warning: splashes[0]: too quick for the grid, use a period of 5.05 s or more
-    ripples: warning: map: the sea at column 20, row 1 is too thin to soak waves up
-
-    """
-  with_tool(() => {
-    for options in ["", filming] {
-      expect play(channel_with_every_trouble(), options)
-        == CommandResult { stdout: report.summary(scene, survey), stderr }
-    }
-
-    frames = saved_frames(2)
-    playback.for_each_frame(scene, (number, snapshot) => {
-      expect frames[number - 1] == screen.frame(snapshot).ppm()
-    })
-  })
-}
-
-test "a scene that's refused gets only its refusal" with scenarios {
-  scene = channel_with_every_trouble().replace(`"column": 12`, `"column": 0`)
-  with_tool(() => {
-    expect play(scene)
-      == CommandResult { exit_code: 2, stderr: "ripples: markers[0]: column 0, row 1 is on land\n" }
-  })
-}
-
-test "a screen changes no arrival, height or warning" with scenarios {
-  with_tool(() => {
-    plain = play(channel_with_every_trouble())
-    shown = play(channel_with_every_trouble(), "--screen 480x480 {each("", "--out film")}")
-    expect (shown.exit_code, shown.stderr) == (0, plain.stderr)
-    expect shown.stdout.strip_prefix(plain.stdout) is some(rest) and rest.lines().size == 1
-  })
-}
-
-test "a splash is judged by the shallowest marker in its water, and not by one in a tarn"
-    with scenarios {
-  scene = """
-    \{
-      "cell_size": 10, "duration": 20, "frames": 2, "arrival_height": 0.05,
-      "splashes": [
-        \{"column": 1, "row": 0, "time": 0, "volume": 400, "period": 8},
-        \{"column": 2, "row": 1, "time": 5, "volume": 400, "period": 10.1}
-      ],
-      "markers": [
-        \{"name": "Buoy", "column": 8, "row": 1},
-        \{"name": "Pier", "column": 16, "row": 0},
-        \{"name": "Tarn", "column": 4, "row": 3}
-      ],
-      "depths": \{".": 40, "s": 10, "t": 4},
-      "map": ["..............ssss", "..............ssss", "##################", "###tttt###########"]
-    }
-    """
-  stdout = """
-    Time step: 0.328 s
-    Buoy: arrives at 5.25 s (step 16), highest 0.709 m
-    Pier: arrives at 10.5 s (step 32), highest 0.546 m
-    Tarn: no arrival, highest 0 m
-
-    """
-  with_tool(() => {
-    expect play(scene) == CommandResult { stdout, stderr: too_quick(0, "10.10") }
-  })
-}
 
 test "a highest that's under half a millimeter is printed as 0 m" with scenarios {
   scene = """
@@ -334,54 +162,6 @@ test "a highest that's under half a millimeter is printed as 0 m" with scenarios
     """
   with_tool(() => {
     expect play(scene, "--screen 1280x720") == CommandResult { stdout }
-  })
-}
-
-fn in_open_sea(index: Int) -> Text {
-  "ripples: warning: splashes[{index}]: falls in the open sea, which soaks its waves up\n"
-}
-
-test "ice that falls where all the water is open sea gets a warning" with scenarios {
-  scene = """
-    \{
-      "cell_size": 10, "duration": 20, "frames": 2, "arrival_height": 0.05,
-      "splashes": [\{"column": 1, "row": 2, "time": 1, "volume": 400, "period": 8}],
-      "markers": [\{"name": "Buoy", "column": 15, "row": 2}],
-      "depths": \{"~": 40},
-      "map": [
-        "####################",
-        "*~~~~~~~~~~~~~~~~~~~",
-        "*~~~~~~~~~~~~~~~~~~~",
-        "*~~~~~~~~~~~~~~~~~~~",
-        "####################"
-      ]
-    }
-    """
-  stdout = "Time step: 0.328 s\nBuoy: no arrival, highest 0.00474 m\n"
-  with_tool(() => {
-    expect play(scene, each("", filming)) == CommandResult { stdout, stderr: in_open_sea(0) }
-  })
-}
-
-test "a splash in the sea is warned of even after the end, and one that only covers sea isn't"
-    with scenarios {
-  scene = """
-    \{
-      "cell_size": 10, "duration": 20, "frames": 2, "arrival_height": 0.05,
-      "splashes": [
-        \{"column": 9, "row": 1, "time": 0, "volume": 400, "period": 8, "radius": 20},
-        \{"column": 10, "row": 1, "time": 50, "volume": 400, "period": 4}
-      ],
-      "markers": [\{"name": "Buoy", "column": 2, "row": 1}],
-      "depths": \{".": 40, "~": 40},
-      "map": ["..........~~~~~~~~~~", "..........~~~~~~~~~~", "..........~~~~~~~~~~"]
-    }
-    """
-  with_tool(() => {
-    expect play(scene) == CommandResult {
-      stdout: "Time step: 0.328 s\nBuoy: arrives at 5.25 s (step 16), highest 0.145 m\n",
-      stderr: too_quick(1, "5.05") + in_open_sea(1),
-    }
   })
 }
 

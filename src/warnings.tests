@@ -26,7 +26,7 @@ pub fn too_quick(index: Int, period: Str) -> Text {
   "splashes[{index}]: too quick for the grid, use a period of {period} s or more"
 }
 
-fn in_open_sea(index: Int) -> Text {
+pub fn in_open_sea(index: Int) -> Text {
   "splashes[{index}]: falls in the open sea, which soaks its waves up"
 }
 
@@ -94,7 +94,7 @@ test "so it does where the least period is within a few bits of a whole hundredt
 
 fn about_map(lines: [Text]) -> List<Text> { about(scene_of(lines, [], [], 1)) }
 
-fn too_thin(column: Int, row: Int) -> Text {
+pub fn too_thin(column: Int, row: Int) -> Text {
   "map: the sea at column {column}, row {row} is too thin to soak waves up"
 }
 
