@@ -1,7 +1,7 @@
 import ./samples { Design, Ice, cove, spot }
 
 // The cove as a designer would type it, for the tests that are about a file's text.
-pub const cove_text = """
+const cove_text = """
   \{
     "cell_size": 10, "duration": 12, "frames": 3, "arrival_height": 0.05,
     "splashes": [\{"column": 1, "row": 1, "time": 2, "volume": 300, "period": 4}],
