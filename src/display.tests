@@ -10,11 +10,18 @@ import ./samples {
 import ./screen { Screen }
 import ./simulation { Trace }
 
-fn picture(scene: Scene, survey: Survey, step: Int) -> Canvas {
-  calm = scene.fjord.terrain.map((_, _) => 0.0)
-  fallen = scene.splashes.filter(splash => splash.time <= F64(step))
-  Display.new(scene, survey, Layout.of_width(scene, 320))
-    .frame(Snapshot { time: F64(step), step, heights: calm, fallen })
+fn picture(scene: Scene, survey: Survey, snapshot: Snapshot, width: layout.Width = 320) -> Canvas {
+  Display.new(scene, survey, Layout.of_width(scene, width)).frame(snapshot)
+}
+
+// A made-up moment, with flat water and no ice. A test of ice gets its moment from `snapshot_of`.
+fn calm_moment(scene: Scene, time: F64, step: Int) -> Snapshot {
+  Snapshot { time, step, heights: scene.fjord.terrain.map((_, _) => 0.0), fallen: [] }
+}
+
+// A crest can be as bright as ice.
+fn without_waves(snapshot: Snapshot) -> Snapshot {
+  Snapshot { ..snapshot, heights: snapshot.heights.map((_, _) => 0.0) }
 }
 
 test "a frame shows no arrival before its step, and shows it at that step" {
@@ -23,8 +30,9 @@ test "a frame shows no arrival before its step, and shows it at that step" {
   arrival = survey.traces[0].arrival else panic("the buoy is reached")
   var without = copy survey
   without.traces[0].arrival = none
-  expect picture(scene, survey, arrival - 1).ppm() == picture(scene, without, arrival - 1).ppm()
-  expect picture(scene, survey, arrival).ppm() != picture(scene, without, arrival).ppm()
+  (before, then) = (calm_moment(scene, 6.6, arrival - 1), calm_moment(scene, 6.9, arrival))
+  expect picture(scene, survey, before).ppm() == picture(scene, without, before).ppm()
+  expect picture(scene, survey, then).ppm() != picture(scene, without, then).ppm()
 }
 
 test "a trace is drawn with crests up, as far as the frame's step and no further" {
@@ -34,13 +42,7 @@ test "a trace is drawn with crests up, as far as the frame's step and no further
     traces: [Trace { heights: [0.0, 2.0, -2.0, 2.0, 0.0], arrival: 1 }],
   }
 
-  screen = Display.new(scene, survey, Layout.of_width(scene, 960))
-  pixels = screen.frame(Snapshot {
-    time: 5.0,
-    step: 2,
-    heights: scene.fjord.terrain.map((_, _) => 0.0),
-    fallen: [],
-  }).pixels
+  pixels = picture(scene, survey, calm_moment(scene, 5.0, step: 2), width: 960).pixels
 
   // The map ends at 48 + 234, so the chart's calm level is at 339. A step is 120 pixels wide.
   expect pixels.at(spot(381, 320)).r > 0.7
@@ -56,20 +58,21 @@ test "every frame has the same even height, whatever the map's shape and the num
   lines = List.filled(rows, ".".repeat(columns))
   scene = scene_of(lines, [spot(0, 0)], List.filled(each(0, 11), spot(0, 0)), 2)
   survey = simulation.survey(scene)
-  screen = Display.new(scene, survey, Layout.of_width(scene, 321))
+  display = Display.new(scene, survey, Layout.of_width(scene, 321))
   playback.for_each_frame(scene, (_, snapshot) => {
-    pixels = screen.frame(snapshot).pixels
+    pixels = display.frame(snapshot).pixels
     expect pixels.columns == 321
-      and pixels.rows() == screen.layout.height
+      and pixels.rows() == display.layout.height
       and pixels.rows() % 2 == 0
   })
 }
 
 test "a block of ice shows from the time that it falls" {
-  scene = scene_of(["...."], [spot(1, 0)], [], 10)
+  scene = timed_scene_of(["...."], [splash_at(spot(1, 0), 1.0)], [], 10, frames: 100)
   survey = simulation.survey(scene)
-  expect picture(scene, survey, 0).pixels.at(spot(121, 55)).r < 0.2
-  expect picture(scene, survey, 1).pixels.at(spot(121, 55)).r > 0.8
+  (before, then) = (snapshot_of(scene, 9), snapshot_of(scene, 10))  // at 0.9 s and 1 s
+  expect picture(scene, survey, before).pixels.at(spot(121, 55)).r < 0.2
+  expect picture(scene, survey, then).pixels.at(spot(121, 55)).r > 0.8
 }
 
 // The next tests read frames of this scene. Each step is 120 pixels wide, from column 260 on,
@@ -106,9 +109,7 @@ fn frame_of_three_floats(step: Int) -> Grid<Rgb> {
     ],
   }
 
-  calm = scene.fjord.terrain.map((_, _) => 0.0)
-  snapshot = Snapshot { time: 2.5 * F64(step) + 1.0, step, heights: calm, fallen: [] }
-  Display.new(scene, survey, Layout.of_width(scene, 960)).frame(snapshot).pixels
+  picture(scene, survey, calm_moment(scene, 2.5 * F64(step) + 1.0, step), width: 960).pixels
 }
 
 // Whether the pixels from `start` on show this text, and nothing else.
@@ -242,14 +243,14 @@ test "a frame shows a crest or a trough over its own cell, and the other cells c
   // The map is 240 pixels square, 40 from the frame's left and 16 from its top.
   scene = scene_of(List.filled(6, "......"), [], [], 10)
   survey = simulation.survey(scene)
-  screen = Display.new(scene, survey, Layout.of_width(scene, 320))
+  display = Display.new(scene, survey, Layout.of_width(scene, 320))
   var heights = scene.fjord.terrain.map((_, _) => 0.0)
-  calm = screen.frame(Snapshot { time: 0.0, step: 0, heights, fallen: [] }).pixels
+  calm = display.frame(Snapshot { time: 0.0, step: 0, heights, fallen: [] }).pixels
   (crest, trough, faint_crest) = (spot(1, 2), spot(4, 1), spot(3, 4))
   heights.set(crest, 10.0 * scene.arrival_height)
   heights.set(trough, -10.0 * scene.arrival_height)
   heights.set(faint_crest, scene.arrival_height)
-  wavy = screen.frame(Snapshot { time: 0.0, step: 0, heights, fallen: [] }).pixels
+  wavy = display.frame(Snapshot { time: 0.0, step: 0, heights, fallen: [] }).pixels
   lightened = heights.map((cell, _) => {
     pixel = spot(60 + 40 * cell.column, 36 + 40 * cell.row)
     wavy.at(pixel).g - calm.at(pixel).g
@@ -269,10 +270,9 @@ test "every block of ice shows over its own cell from its own time, in any order
   ice = [splash_at(spot(0, 2), 7.5), splash_at(spot(2, 1), 2.5)]
   scene = timed_scene_of(["...", "...", "..."], ice, [], 10)
   survey = simulation.survey(scene)
-  screen = Display.new(scene, survey, Layout.of_width(scene, 320))
+  display = Display.new(scene, survey, Layout.of_width(scene, 320))
   playback.for_each_frame(scene, (number, snapshot) => {
-    pixels =
-      screen.frame(Snapshot { ..snapshot, heights: snapshot.heights.map((_, _) => 0.0) }).pixels
+    pixels = display.frame(without_waves(snapshot)).pixels
     expect (pixels.at(spot(80, 216)).r > 0.8) == (number >= 3)  // The frames are 2.5 s apart.
     expect pixels.at(spot(240, 136)).r > 0.8
   })
@@ -285,7 +285,8 @@ test "a wide splash is drawn as the same block of ice, with the same mark on the
     splash => timed_scene_of(["...."], [splash], [spot(3, 0)], 10)
   ) else panic("two scenes")
   survey = simulation.survey(plain)
-  expect picture(spread, survey, 5).ppm() == picture(plain, survey, 5).ppm()
+  expect picture(spread, survey, without_waves(snapshot_of(spread, 2))).ppm()
+    == picture(plain, survey, without_waves(snapshot_of(plain, 2))).ppm()
 }
 
 test "a marker has the same number on the map and on its chart, counting from 1" {
@@ -307,9 +308,7 @@ test "a marker has the same number on the map and on its chart, counting from 1"
 test "the clock tells steps apart too, late in a scene" {
   scene = scene_of(["...."], [], [], 200)
   survey = simulation.survey(scene)
-  calm = scene.fjord.terrain.map((_, _) => 0.0)
-  snapshot = Snapshot { time: 150.3, step: 462, heights: calm, fallen: [] }
-  frame = Display.new(scene, survey, Layout.of_width(scene, 960)).frame(snapshot).pixels
+  frame = picture(scene, survey, calm_moment(scene, 150.3, step: 462), width: 960).pixels
   expect reads(frame, spot(816, 24), 18, muted, "150.3 s")
 }
 
@@ -340,7 +339,7 @@ test "a frame marks a splash on the axis by its own time, even between two steps
 
 test "a scene with no markers has no charts and no axis" {
   scene = scene_of([".".repeat(24)], [spot(0, 0)], [], 10)
-  picture(scene, simulation.survey(scene), 10).pixels.for_each((at, pixel) => {
+  picture(scene, simulation.survey(scene), snapshot_of(scene, 4)).pixels.for_each((at, pixel) => {
     if at.row >= 39 { expect pixel == night }  // The legend ends there.
   })
 }
@@ -403,7 +402,7 @@ const tight_screens = [
   Screen { width: 637, height: 481 },
 ]
 
-test "so they are on the tightest screens, with the longest texts and numbers" {
+test "on the tightest screens, the longest labels are large enough, whole and clear of the rest" {
   (screen, numbers) = (each(tight_screens), each(Numbers.all))
   for (markers, words) in [(12, Words.longest), (12, :spread), (9, :too_long), (1, :longest)] {
     for (columns, rows) in [(70, 1), (40, 40), (30, 70), (1, 70)] {
@@ -485,7 +484,7 @@ test "at any width and on any screen, no badge or block of ice is cut off by the
   check_corners(scene, screen.layout_for(scene))
 }
 
-test "nor is one where cells are smaller than pixels, or the map only just fills the width" {
+test "no badge or ice is cut off where cells are under a pixel, or the map just fills the width" {
   (columns, rows) = each((3000, 1), (1, 3000), (200, 150), (195, 150), (194, 150))
   scene = scene_of(List.filled(rows, ".".repeat(columns)), [], [], 1)
   for width in 320..400 { check_corners(scene, Layout.of_width(scene, width)) }
@@ -514,8 +513,7 @@ fn check_first_frame(scene: Scene, index: Int, first: Int) {
   block = display.layout.place_of(splash.spot())
   triangle = axis.start + vec2(F32(splash.time / scene.duration) * axis.length, 4.5)
   playback.for_each_frame(scene, (number, snapshot) => if first - 1 <= number <= first {
-    calm = Snapshot { ..snapshot, heights: snapshot.heights.map((_, _) => 0.0) }
-    pixels = display.frame(calm).pixels
+    pixels = display.frame(without_waves(snapshot)).pixels
     for place in [block, triangle] {
       // The triangle's place is off the frame for ice that falls long after the end.
       is_shown = pixels.get(pixel_at(place * unit)) is some(pixel) and pixel.r > 0.5
@@ -531,7 +529,7 @@ test "ice that falls exactly at a frame's time is on that frame, and ice just af
   check_first_frame(scene, 1, first: 7)
 }
 
-// So it is for a lone splash, and no earlier frame has any of its waves.
+// A lone splash first shows on this frame, and no earlier frame has any of its waves.
 fn check_lone_splash(duration: F64, frames: Int, time: F64, first: Int) {
   scene = film_of(duration, frames, 12, [(1, time)])
   check_first_frame(scene, 0, first)
@@ -563,7 +561,7 @@ test "ice and its triangle first show on the first frame at or after its time" (
   check_lone_splash(duration, frames + 1, time, first: (fall_beat * (frames + 1)).ceil_div(beats))
 }
 
-test "so they do at the start and the end, and where a frame's time has no end of decimals" {
+test "ice is on the right frame at the start, at the end, and where a frame's decimals never end" {
   (time, first) = each(
     (0.0, 1),
     (5e-324, 1),

@@ -113,6 +113,6 @@ test "a European letter or sign is called boxed exactly when its pixels show a b
   }
 }
 
-test "so is any other character" (character: Char) {
+test "any character is called boxed exactly when its pixels show a box" (character: Char) {
   expect (first_boxed("{character}") == character) == shows_box("{character}", lone_boxes())
 }

@@ -85,7 +85,7 @@ test "a warning gives the least period that would do, and using it ends the warn
   check_advice(cell_size, depth)
 }
 
-test "so it does where the least period is within a few bits of a whole hundredth" {
+test "a warning gives the least period even where that's within a few bits of a whole hundredth" {
   for hundredths in 1..=200 {
     tie = F64(981 * hundredths) / 1e5
     for bits in 0..16 { check_advice(F64.from_bits(tie.bits() + u64(bits)), 9.81) }
