@@ -1,57 +1,14 @@
 import shading { Rgb }
 import ./exhibit { Exhibit, Numbers, Words, holds, ink_of, map_area, overlap, touched_by }
-import ./lettering
 import ./palette { marker_color, panel }
 import ./pen { Area }
+import ./pictures { calm_moment, frame_of_three_floats, picture, pixel_at, reads, without_waves }
 import ./playback
 import ./samples {
   Design, Ice, cove, depths_of, marker_at, scene_of, snapshot_of, splash_at, spot, timed_scene_of,
 }
 import ./screen { Screen }
 import ./simulation { Trace }
-
-fn picture(scene: Scene, survey: Survey, snapshot: Snapshot, width: layout.Width = 320) -> Canvas {
-  Display.new(scene, survey, Layout.of_width(scene, width)).frame(snapshot)
-}
-
-// A made-up moment, with flat water and no ice. A test of ice gets its moment from `snapshot_of`.
-fn calm_moment(scene: Scene, time: F64, step: Int) -> Snapshot {
-  Snapshot { time, step, heights: scene.fjord.terrain.map((_, _) => 0.0), fallen: [] }
-}
-
-// A crest can be as bright as ice.
-fn without_waves(snapshot: Snapshot) -> Snapshot {
-  Snapshot { ..snapshot, heights: snapshot.heights.map((_, _) => 0.0) }
-}
-
-test "a frame shows no arrival before its step, and shows it at that step" {
-  scene = cove.scene()
-  survey = simulation.survey(scene)
-  arrival = survey.traces[0].arrival else panic("the buoy is reached")
-  var without = copy survey
-  without.traces[0].arrival = none
-  (before, then) = (calm_moment(scene, 6.6, arrival - 1), calm_moment(scene, 6.9, arrival))
-  expect picture(scene, survey, before).ppm() == picture(scene, without, before).ppm()
-  expect picture(scene, survey, then).ppm() != picture(scene, without, then).ppm()
-}
-
-test "a trace is drawn with crests up, as far as the frame's step and no further" {
-  scene = scene_of(["...."], [], [spot(1, 0)], 10)
-  survey = Survey {
-    time_step: 2.5,
-    traces: [Trace { heights: [0.0, 2.0, -2.0, 2.0, 0.0], arrival: 1 }],
-  }
-
-  pixels = picture(scene, survey, calm_moment(scene, 5.0, step: 2), width: 960).pixels
-
-  // The map ends at 48 + 234, so the chart's calm level is at 339. A step is 120 pixels wide.
-  expect pixels.at(spot(381, 320)).r > 0.7
-  expect pixels.at(spot(500, 357)).r > 0.7
-  expect pixels.at(spot(620, 320)) == panel
-
-  // The marker's badge is over the middle of its cell.
-  expect pixels.at(spot(363 - 7, 48 + 117)).r > 0.9
-}
 
 test "every frame has the same even height, whatever the map's shape and the number of markers" {
   (columns, rows) = each((1, 1), (900, 1), (1, 900))
@@ -75,168 +32,11 @@ test "a block of ice shows from the time that it falls" {
   expect picture(scene, survey, then).pixels.at(spot(121, 55)).r > 0.8
 }
 
-// The next tests read frames of this scene. Each step is 120 pixels wide, from column 260 on,
-// and the charts' calm levels are at `calm_rows`.
-const three_floats = Design {
-  title: "Three floats",
-  duration: 10.0,
-  frames: 1,
-  arrival_height: 1.0,
-  markers: [marker_at("Pier", 9, 0), marker_at("Kayak", 2, 0), marker_at("Cove", 20, 0)],
-  depths: depths_of([(".", 1.0)]),
-  map: [".".repeat(24)],
-}
-
-const calm_rows = [144, 192, 240]
-
-// The middle of one of its cells, in pixels. The map is 934 wide, 13 from the frame's left and 48
-// from its top.
-fn middle_of_cell(column: Int) -> Vec2 {
-  vec2(13.0, 48.0) + vec2(F32(column) + 0.5, 0.5) * (934.0 / 24.0)
-}
-
-fn pixel_at(point: Vec2) -> Spot { spot(point.x.to_int_clamped(), point.y.to_int_clamped()) }
-
-// The frame that's 1 s after this step.
-fn frame_of_three_floats(step: Int) -> Grid<Rgb> {
-  scene = three_floats.scene()
-  survey = Survey {
-    time_step: 2.5,
-    traces: [
-      Trace { heights: [0.0, -1.0, 0.8, 2.0, -0.5], arrival: 3 },
-      Trace { heights: [0.0, 3.0, -4.0, -2.0, 2.0], arrival: 1 },
-      Trace { heights: [0.0, 0.45, -0.6, -1.2, -0.9], arrival: none },
-    ],
-  }
-
-  picture(scene, survey, calm_moment(scene, 2.5 * F64(step) + 1.0, step), width: 960).pixels
-}
-
-// Whether the pixels from `start` on show this text, and nothing else.
-fn reads(
-  frame: Grid<Rgb>,
-  start: Spot,
-  size: Int,
-  paint: Rgb,
-  text: Str,
-  width: Int = 170,
-) -> Bool {
-  reach = size / 2 + 2
-  var label = Canvas.filled(min(width, frame.columns - start.column), 2 * reach, night)
-  lettering.write(edit label, text, vec2(0.0, F32(reach)), F32(size), paint)
-  var is_same = true
-  label.pixels.for_each((at, pixel) => {
-    shown = frame.at(spot(start.column + at.column, start.row - reach + at.row))
-    if (shown.r - pixel.r).abs() + (shown.g - pixel.g).abs() > 0.001 { is_same = false }
-  })
-
-  is_same
-}
-
 test "a frame has the scene's title, and its own time" {
   frame = frame_of_three_floats(2)
   expect reads(frame, spot(16, 24), 18, bright, "Three floats")
   expect reads(frame, spot(816, 24), 18, muted, "6.00 s")
   expect not reads(frame, spot(816, 24), 18, muted, "8.00 s")
-}
-
-test "each chart has its own marker's name, its height now, and its arrival once that has come" {
-  (step, index, name, height, caption, time) = each(
-    (0, 1, "Kayak", "+0.000", "waiting", "-"),
-    (1, 1, "Kayak", "+3.000", "first arrival", "2.50 s"),
-    (4, 1, "Kayak", "+2.000", "first arrival", "2.50 s"),
-    (2, 0, "Pier", "+0.800", "waiting", "-"),
-    (3, 0, "Pier", "+2.000", "first arrival", "7.50 s"),
-    (3, 2, "Cove", "-1.200", "waiting", "-"),
-    (4, 2, "Cove", "-0.900", "no arrival", "-"),
-  )
-  (frame, row, paint) = (frame_of_three_floats(step), calm_rows[index], marker_color(index))
-  expect reads(frame, spot(46, row - 6), 11, paint, name)
-  expect reads(frame, spot(46, row + 9), 8, muted, "height {height} m")
-  expect reads(frame, spot(752, row - 6), 8, muted, caption, width: 112)
-  expect reads(frame, spot(864, row - 6), 11, paint, time)
-}
-
-test "each chart gives its marker's highest so far, which is never a trough or a later crest" {
-  step = each(0..5)
-  frame = frame_of_three_floats(step)
-  for index, highest in [
-    ["0", "0", "0.800", "2.00", "2.00"],
-    ["0", "3.00", "3.00", "3.00", "3.00"],
-    ["0", "0.450", "0.450", "0.450", "0.450"],
-  ] {
-    expect reads(frame, spot(752, calm_rows[index] + 9), 8, muted, "highest {highest[step]} m")
-  }
-}
-
-test "every chart has the same labelled scale in every frame, with a mark at each end" {
-  frame = frame_of_three_floats(each(0, 4))
-  for row in calm_rows {
-    expect reads(frame, spot(219, row - 17), 8, muted, "+5 m", width: 33)
-    expect reads(frame, spot(219, row + 17), 8, muted, "-5 m", width: 33)
-    expect List
-        .filled_by(46, at => at - 23)
-        .filter(down => frame.at(spot(253, row + down)) != night)
-      == [-20, -19, -1, 0, 18, 19]
-  }
-}
-
-// Whether a pixel of a chart is nearer to this color than to the chart's background.
-fn is_mostly(pixel: Rgb, paint: Rgb) -> Bool {
-  pixel.r > (panel.r + paint.r) / 2.0 and pixel.g > (panel.g + paint.g) / 2.0
-}
-
-test "each chart has its own marker's trace so far, at the scale that they share" {
-  step = each(0..5)
-  frame = frame_of_three_floats(step)
-
-  // In tenths of a pixel. 5 m is 19 pixels.
-  for index, rises in [[0, -38, 30, 76, -19], [0, 114, -152, -76, 76], [0, 17, -23, -46, -34]] {
-    (row, paint) = (calm_rows[index], marker_color(index))
-    for to in 1..5 {
-      halfway = spot(260 + 120 * to - 60, row - (rises[to - 1] + rises[to]).ceil_div(20))
-      expect is_mostly(frame.at(halfway), paint) == (to <= step)
-    }
-
-    // The trace ends in a dot.
-    for side in [-2, 1] {
-      expect is_mostly(
-        frame.at(spot(261 + 120 * step, row - (rises[step] + 5).floor_div(10) + side)),
-        paint,
-      )
-    }
-  }
-}
-
-test "each chart has a dashed line at the arrival height" {
-  frame = frame_of_three_floats(0)
-  for row in calm_rows {
-    var marked = List<Int>()
-    for above in -20..=20 {
-      if frame.at(spot(501, row - above)) != panel { marked.push(above) }
-    }
-
-    expect marked == [4, 5]  // 1 m is 3.8 pixels.
-  }
-}
-
-test "a marker's badges fill, and a line marks its arrival, from its own arrival on" {
-  step = each(0..5)
-  frame = frame_of_three_floats(step)
-  for (index, column, arrival) in [(0, 9, 3), (1, 2, 1), (2, 20, 99)] {
-    row = calm_rows[index]
-    for badge in [pixel_at(middle_of_cell(column)), spot(26, row)] {
-      expect is_mostly(frame.at(spot(badge.column - 9, badge.row)), marker_color(index))
-      expect is_mostly(frame.at(spot(badge.column - 6, badge.row)), marker_color(index))
-        == (arrival <= step)
-    }
-
-    // At these steps no trace is this low, so only the line can be there.
-    for other in [0, 1, 3, 4] {
-      expect (frame.at(spot(260 + 120 * other, row + 18)).b > 0.5)
-        == (other == arrival and arrival <= step)
-    }
-  }
 }
 
 test "a frame shows a crest or a trough over its own cell, and the other cells calm" {
@@ -287,22 +87,6 @@ test "a wide splash is drawn as the same block of ice, with the same mark on the
   survey = simulation.survey(plain)
   expect picture(spread, survey, without_waves(snapshot_of(spread, 2))).ppm()
     == picture(plain, survey, without_waves(snapshot_of(plain, 2))).ppm()
-}
-
-test "a marker has the same number on the map and on its chart, counting from 1" {
-  frame = frame_of_three_floats(0)
-  for index, (number, column) in [("1", 9), ("2", 2), ("3", 20)] {
-    for center in [middle_of_cell(column), vec2(26.0, F32(calm_rows[index]))] {
-      badge = pixel_at(center)
-      start = vec2(-0.5, 5.0) + center.map(value => value - value.floor())
-      var digit = Canvas.filled(8, 10, night)
-      lettering.write(edit digit, number, start, 9.0, marker_color(index))
-      digit.pixels.for_each((at, pixel) => {
-        shown = frame.at(spot(badge.column - 4 + at.column, badge.row - 5 + at.row))
-        expect (shown.g - pixel.g).abs() < 0.001
-      })
-    }
-  }
 }
 
 test "the clock tells steps apart too, late in a scene" {
