@@ -1,14 +1,10 @@
-import shading { Rgb }
+// How a frame is laid out: its size, and that no part overlaps another or is cut off. What the
+// parts show is tested in display_*.tests.
 import ./exhibit { Exhibit, Numbers, Words, holds, ink_of, map_area, overlap, touched_by }
-import ./palette { marker_color, panel }
 import ./pen { Area }
-import ./pictures { calm_moment, frame_of_three_floats, picture, pixel_at, reads, without_waves }
 import ./playback
-import ./samples {
-  Design, Ice, cove, depths_of, marker_at, scene_of, snapshot_of, splash_at, spot, timed_scene_of,
-}
+import ./samples { scene_of, spot }
 import ./screen { Screen }
-import ./simulation { Trace }
 
 test "every frame has the same even height, whatever the map's shape and the number of markers" {
   (columns, rows) = each((1, 1), (900, 1), (1, 900))
@@ -22,117 +18,6 @@ test "every frame has the same even height, whatever the map's shape and the num
       and pixels.rows() == display.layout.height
       and pixels.rows() % 2 == 0
   })
-}
-
-test "a block of ice shows from the time that it falls" {
-  scene = timed_scene_of(["...."], [splash_at(spot(1, 0), 1.0)], [], 10, frames: 100)
-  survey = simulation.survey(scene)
-  (before, then) = (snapshot_of(scene, 9), snapshot_of(scene, 10))  // at 0.9 s and 1 s
-  expect picture(scene, survey, before).pixels.at(spot(121, 55)).r < 0.2
-  expect picture(scene, survey, then).pixels.at(spot(121, 55)).r > 0.8
-}
-
-test "a frame has the scene's title, and its own time" {
-  frame = frame_of_three_floats(2)
-  expect reads(frame, spot(16, 24), 18, bright, "Three floats")
-  expect reads(frame, spot(816, 24), 18, muted, "6.00 s")
-  expect not reads(frame, spot(816, 24), 18, muted, "8.00 s")
-}
-
-test "a frame shows a crest or a trough over its own cell, and the other cells calm" {
-  // The map is 240 pixels square, 40 from the frame's left and 16 from its top.
-  scene = scene_of(List.filled(6, "......"), [], [], 10)
-  survey = simulation.survey(scene)
-  display = Display.new(scene, survey, Layout.of_width(scene, 320))
-  var heights = scene.fjord.terrain.map((_, _) => 0.0)
-  calm = display.frame(Snapshot { time: 0.0, step: 0, heights, fallen: [] }).pixels
-  (crest, trough, faint_crest) = (spot(1, 2), spot(4, 1), spot(3, 4))
-  heights.set(crest, 10.0 * scene.arrival_height)
-  heights.set(trough, -10.0 * scene.arrival_height)
-  heights.set(faint_crest, scene.arrival_height)
-  wavy = display.frame(Snapshot { time: 0.0, step: 0, heights, fallen: [] }).pixels
-  lightened = heights.map((cell, _) => {
-    pixel = spot(60 + 40 * cell.column, 36 + 40 * cell.row)
-    wavy.at(pixel).g - calm.at(pixel).g
-  })
-
-  expect lightened.at(crest) > 0.3
-  expect lightened.at(trough) < -0.08
-  expect 0.04 < lightened.at(faint_crest) < 0.08  // A wave of the arrival height just shows.
-  heights.for_each((cell, height) => {
-    is_beside_wave = cell.neighbors().any(other => [crest, trough, faint_crest].has(other))
-    if height == 0.0 and not is_beside_wave { expect lightened.at(cell).abs() < 0.02 }
-  })
-}
-
-test "every block of ice shows over its own cell from its own time, in any order" {
-  // The map is 240 pixels square, 40 from the frame's left and 16 from its top.
-  ice = [splash_at(spot(0, 2), 7.5), splash_at(spot(2, 1), 2.5)]
-  scene = timed_scene_of(["...", "...", "..."], ice, [], 10)
-  survey = simulation.survey(scene)
-  display = Display.new(scene, survey, Layout.of_width(scene, 320))
-  playback.for_each_frame(scene, (number, snapshot) => {
-    pixels = display.frame(without_waves(snapshot)).pixels
-    expect (pixels.at(spot(80, 216)).r > 0.8) == (number >= 3)  // The frames are 2.5 s apart.
-    expect pixels.at(spot(240, 136)).r > 0.8
-  })
-}
-
-test "a wide splash is drawn as the same block of ice, with the same mark on the axis" {
-  block = splash_at(spot(1, 0), 1.0)
-  wide = Ice { ..block, radius: 20.0 }
-  [plain, spread] = [block, wide].map(
-    splash => timed_scene_of(["...."], [splash], [spot(3, 0)], 10)
-  ) else panic("two scenes")
-  survey = simulation.survey(plain)
-  expect picture(spread, survey, without_waves(snapshot_of(spread, 2))).ppm()
-    == picture(plain, survey, without_waves(snapshot_of(plain, 2))).ppm()
-}
-
-test "the clock tells steps apart too, late in a scene" {
-  scene = scene_of(["...."], [], [], 200)
-  survey = simulation.survey(scene)
-  frame = picture(scene, survey, calm_moment(scene, 150.3, step: 462), width: 960).pixels
-  expect reads(frame, spot(816, 24), 18, muted, "150.3 s")
-}
-
-test "the time axis is under the last chart, with its ticks in line with the traces" {
-  frame = frame_of_three_floats(0)
-  for seconds in 0..=10 {
-    expect (frame.at(spot(260 + 48 * seconds, 276)) != night) == (seconds % 2 == 0)
-  }
-
-  expect reads(frame, spot(448, 284), 8, muted, "4", width: 80)
-}
-
-test "a frame marks a splash on the axis by its own time, even between two steps" {
-  ice = [splash_at(spot(0, 0), 6.0)]
-  scene = timed_scene_of([".".repeat(24)], ice, [spot(9, 0)], 10, frames: 100)
-  survey = Survey {
-    time_step: 2.5,
-    traces: [Trace { heights: List.filled(5, 0.0), arrival: none }],
-  }
-
-  number = each(59, 60)
-  snapshot = Snapshot { ..snapshot_of(scene, number), step: 2 }
-  frame = Display.new(scene, survey, Layout.of_width(scene, 960)).frame(snapshot).pixels
-
-  // The plot is from column 284 to 740.
-  expect (frame.at(spot(557, 172)) != night) == (number == 60)
-}
-
-test "a scene with no markers has no charts and no axis" {
-  scene = scene_of([".".repeat(24)], [spot(0, 0)], [], 10)
-  picture(scene, simulation.survey(scene), snapshot_of(scene, 4)).pixels.for_each((at, pixel) => {
-    if at.row >= 39 { expect pixel == night }  // The legend ends there.
-  })
-}
-
-test "a frame has the bar and the key under its map" {
-  frame = frame_of_three_floats(0)
-  expect List.filled_by(220, column => frame.at(spot(column, 107))).count(pixel => pixel == bright)
-    == 195
-  expect (frame.at(spot(880, 107)).b - map_view.trough.b).abs() < 0.001
 }
 
 // Its map is a single pixel, which makes it quick. The rest is laid out in full.
@@ -274,86 +159,4 @@ test "no badge or ice is cut off where cells are under a pixel, or the map just 
   for width in 320..400 { check_corners(scene, Layout.of_width(scene, width)) }
   check_corners(scene, Layout.of_width(scene, 7680))
   for screen in tight_screens { check_corners(scene, screen.layout_for(scene)) }
-}
-
-// One row of water, with a buoy in column 4. Each fall is a column and a time.
-fn film_of(duration: F64, frames: Int, columns: Size, falls: [(Int, F64)]) -> Scene {
-  Design {
-    duration,
-    frames,
-    arrival_height: 0.05,
-    splashes: falls.map(((column, time)) => Ice { column, row: 0, time, volume: 400.0 }),
-    markers: [marker_at("Buoy", 4, 0)],
-    depths: depths_of([(".", 40.0)]),
-    map: [".".repeat(columns)],
-  }.scene()
-}
-
-// A splash's block and its triangle are both on this frame, and neither is on the one before.
-fn check_first_frame(scene: Scene, index: Int, first: Int) {
-  survey = simulation.survey(scene)
-  display = Display.new(scene, survey, Layout.of_width(scene, 320))
-  (splash, unit, axis) = (scene.splashes[index], display.layout.unit, display.chart(0).axis())
-  block = display.layout.place_of(splash.spot())
-  triangle = axis.start + vec2(F32(splash.time / scene.duration) * axis.length, 4.5)
-  playback.for_each_frame(scene, (number, snapshot) => if first - 1 <= number <= first {
-    pixels = display.frame(without_waves(snapshot)).pixels
-    for place in [block, triangle] {
-      // The triangle's place is off the frame for ice that falls long after the end.
-      is_shown = pixels.get(pixel_at(place * unit)) is some(pixel) and pixel.r > 0.5
-      expect (number, is_shown) == (number, number == first)
-    }
-  })
-}
-
-test "ice that falls exactly at a frame's time is on that frame, and ice just after it isn't" {
-  check_first_frame(film_of(100.0, 100, 5, [(1, 29.0)]), 0, first: 29)
-  scene = film_of(6.3, 9, 9, [(1, 2.1), (7, 4.201)])
-  check_first_frame(scene, 0, first: 3)
-  check_first_frame(scene, 1, first: 7)
-}
-
-// A lone splash first shows on this frame, and no earlier frame has any of its waves.
-fn check_lone_splash(duration: F64, frames: Int, time: F64, first: Int) {
-  scene = film_of(duration, frames, 12, [(1, time)])
-  check_first_frame(scene, 0, first)
-  playback.for_each_frame(scene, (number, snapshot) => if number < first {
-    snapshot.heights.for_each((_, height) => { expect height == 0.0 })
-  })
-}
-
-type Few = Int where 1 <= it <= 12
-type Hundredths = Int where 1 <= it <= 300
-
-test "ice and its triangle first show on the first frame at or after its time" (
-  beat: Hundredths,
-  beats: Few,
-  fall: Few,
-  frames_per_beat: Few,
-) {
-  set_time_limit(120s)
-
-  // The scene is so many beats long, and the ice falls on one of them or just after the end.
-  fall_beat = 1 + fall % (beats + 1)
-  (duration, time) = (F64.from_decimal(beats * beat, -2), F64.from_decimal(fall_beat * beat, -2))
-  (frames, tie) = (beats * frames_per_beat, fall_beat * frames_per_beat)
-  check_lone_splash(duration, frames, time, first: tie)
-
-  // The nearest times on either side, and frames that aren't on the beat.
-  check_lone_splash(duration, frames, F64.from_bits(time.bits() - 1), first: tie)
-  check_lone_splash(duration, frames, F64.from_bits(time.bits() + 1), first: tie + 1)
-  check_lone_splash(duration, frames + 1, time, first: (fall_beat * (frames + 1)).ceil_div(beats))
-}
-
-test "ice is on the right frame at the start, at the end, and where a frame's decimals never end" {
-  (time, first) = each(
-    (0.0, 1),
-    (5e-324, 1),
-    (0.909090909090909, 1),
-    (0.9090909090909091, 2),  // In binary this is before the first frame, at 10 / 11 s.
-    (10.0, 11),
-    (10.000000000000002, 12),
-    (1e9, 12),
-  )
-  check_lone_splash(10.0, 11, time, first)
 }
