@@ -53,6 +53,37 @@ test "it prints each marker's arrival" with scenarios {
   })
 }
 
+const one_row = Design {
+  duration: 30.0,
+  frames: 2,
+  arrival_height: 0.05,
+  splashes: [Ice { column: 0, row: 0, time: 0.0, volume: 400.0 }],
+  markers: [marker_at("Buoy", 3, 0)],
+  depths: depths_of([(".", 40.0)]),
+  map: ["....."],
+}
+
+test "a sealed lake sets the time step if it's the deepest water" with scenarios {
+  design = Design {
+    ..one_row,
+    markers: [marker_at("Buoy", 12, 0), marker_at("Deep lake", 4, 2)],
+    depths: depths_of([(".", 40.0), ("d", 360.0)]),
+    map: [
+      "................",
+      "################",
+      "####dd##########",
+    ],
+  }
+
+  stdout = """
+    Time step: 0.109 s
+    Buoy: arrives at 7.00 s (step 64), highest 1.05 m
+    Deep lake: no arrival, highest 0 m
+
+    """
+  with_tool(() => { expect run_scene(design) == CommandResult { stdout } })
+}
+
 test "a highest that's under half a millimeter is printed as 0 m" with scenarios {
   design = Design {
     duration: 10.0,
@@ -99,6 +130,14 @@ test "a missing or mistaken scene, or a bad option, ends it with 2" with scenari
   })
 }
 
+test "rows of unequal width end it with 2" with scenarios {
+  stderr = "ripples: map: row 1 is 4 wide, but row 0 is 5 wide\n"
+  with_tool(() => {
+    expect run_scene(Design { ..one_row, map: [".....", "...."] })
+      == CommandResult { exit_code: 2, stderr }
+  })
+}
+
 test "it saves the frames in place of old ones, and leaves other files alone" with scenarios {
   others = ["frame-0004.png", "frame-best.ppm", "frame-1.ppm", "my-frame-0004.ppm"]
   with_tool(() => {
@@ -122,6 +161,14 @@ test "frames that can't be saved end it with 3" with scenarios {
     result = run_command("cove.json --out cove.json --width 320")
     expect (result.exit_code, result.stdout) == (3, "")
     expect read_file("cove.json") == cove.json()
+  })
+}
+
+test "a file that's in the way of the frames' folder is named" with scenarios {
+  with_tool(() => {
+    write_file("film", "This is a file, and not a folder.\n")
+    result = run_scene(one_row, "--out film")
+    expect (result.exit_code, result.stdout) == (3, "") and result.stderr.contains("film")
   })
 }
 
@@ -186,5 +233,26 @@ test "badges and ice in the map's first and last columns stay clear of the frame
     for column in [0, 959] {
       expect not pixels.chunks(3 * 960).any(row => row[3 * column] > 240)
     }
+  })
+}
+
+test "markers whose badges overlap are filmed with no warning" with scenarios {
+  design = Design {
+    ..one_row,
+    duration: 90.0,
+    markers: [marker_at("Buoy", 96, 0), marker_at("Next to it", 97, 0)],
+    depths: depths_of([(".", 40.0), ("~", 40.0)]),
+    map: [".".repeat(100) + "~".repeat(100)],
+  }
+
+  // These heights include the sea's echo, since the map is one row high.
+  stdout = """
+    Time step: 0.328 s
+    Buoy: arrives at 49.2 s (step 150), highest 1.36 m
+    Next to it: arrives at 49.5 s (step 151), highest 1.55 m
+
+    """
+  with_tool(() => {
+    expect run_scene(design, "--out film") == CommandResult { stdout }
   })
 }

@@ -127,6 +127,73 @@ test "the largest radius raises a whole pool as one" with scenarios {
   with_tool(() => { expect run_scene(design) == CommandResult { stdout } })
 }
 
+test "a tie with the radius goes by the scene's decimals" with scenarios {
+  design = Design {
+    cell_size: 0.1,
+    duration: 3.0,
+    frames: 2,
+    arrival_height: 0.005,
+    splashes: [Ice { column: 4, row: 4, time: 0.0, volume: 0.01, period: 1.0, radius: 0.3 }],
+    markers: [marker_at("Third cell", 7, 4), marker_at("Fourth cell", 8, 4)],
+    depths: depths_of([(".", 0.4)]),
+    map: List.filled(9, "..........."),
+  }
+
+  stdout = """
+    Time step: 0.0328 s
+    Third cell: arrives at 0.361 s (step 11), highest 0.0184 m
+    Fourth cell: arrives at 0.427 s (step 13), highest 0.0202 m
+
+    """
+  with_tool(() => { expect run_scene(design) == CommandResult { stdout } })
+}
+
+test "a wide splash in a lake stays in it, though only a diagonal line seals it" with scenarios {
+  design = Design {
+    duration: 30.0,
+    frames: 2,
+    arrival_height: 0.05,
+    splashes: [Ice { column: 1, row: 1, time: 1.0, volume: 60.0, radius: 100.0 }],
+    markers: [marker_at("Lake", 2, 0), marker_at("Fjord", 2, 2)],
+    depths: depths_of([(".", 40.0), ("l", 20.0)]),
+    map: [
+      "lll#......",
+      "ll#.......",
+      "l#........",
+      "#.........",
+    ],
+  }
+
+  stdout = """
+    Time step: 0.328 s
+    Lake: arrives at 4.27 s (step 13), highest 0.151 m
+    Fjord: no arrival, highest 0 m
+
+    """
+  with_tool(() => { expect run_scene(design) == CommandResult { stdout } })
+}
+
+test "a marker behind a spit waits for the waves, though it's within the radius" with scenarios {
+  water = ".".repeat(30)
+  design = Design {
+    duration: 40.0,
+    frames: 2,
+    arrival_height: 0.05,
+    splashes: [Ice { column: 4, row: 4, time: 1.0, volume: 4000.0, radius: 40.0 }],
+    markers: [marker_at("Before the spit", 4, 4), marker_at("Behind the spit", 4, 6)],
+    depths: depths_of([(".", 40.0)]),
+    map: List.filled(5, water) + ["######################........"] + List.filled(4, water),
+  }
+
+  stdout = """
+    Time step: 0.328 s
+    Before the spit: arrives at 2.63 s (step 8), highest 0.966 m
+    Behind the spit: arrives at 21.7 s (step 66), highest 1.06 m
+
+    """
+  with_tool(() => { expect run_scene(design) == CommandResult { stdout } })
+}
+
 test "a negative radius is refused, and so is a splash on land whose radius reaches water"
     with scenarios {
   on_land = Design {

@@ -127,6 +127,25 @@ test "a splash is judged by the shallowest marker in its water, and not by one i
   with_tool(() => { expect run_scene(design) == CommandResult { stdout, stderr } })
 }
 
+test "a splash is judged by a marker that only the sea joins to it" with scenarios {
+  design = Design {
+    duration: 30.0,
+    frames: 2,
+    arrival_height: 0.05,
+    splashes: [Ice { column: 1, row: 1, time: 0.0, volume: 900.0, period: 8.0 }],
+    markers: [marker_at("Over the sea", 12, 1)],
+    depths: depths_of([(".", 40.0), ("~", 40.0), ("s", 10.0)]),
+    map: List.filled(3, "......~~~~ssss"),
+  }
+
+  with_tool(() => {
+    expect run_scene(design) == CommandResult {
+      stdout: "Time step: 0.328 s\nOver the sea: arrives at 8.86 s (step 27), highest 0.264 m\n",
+      stderr: warned_of([too_quick(0, "10.10")]),
+    }
+  })
+}
+
 test "ice that falls where all the water is open sea gets a warning" with scenarios {
   design = Design {
     duration: 20.0,
