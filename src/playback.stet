@@ -1,15 +1,15 @@
 // Picks the moments that the frames show, and finds the water's heights at each.
-import ./fjord { written_ratio }
 import ./grid { Grid, Spot }
 import ./scene { Scene, Splash }
 import ./simulation
+import ./timetable { FrameIce, Timetable }
 import ./waves { Waves }
 
 pub data Snapshot {
   time: F64,  // in seconds
   step: Int,  // the latest one that isn't after `time`
   heights: Grid<F64>,
-  fallen: List<Splash>,  // the ice that shows by now
+  fallen: List<Splash>,  // as the timetable gives it
 }
 
 // In every cell, the height that's shown has gone this share of the way from `before` to `after`.
@@ -24,7 +24,7 @@ spec fn is_blend(shown: Grid<F64>, before: Grid<F64>, after: Grid<F64>, share: F
 }
 
 // The snapshot has the water of its own step, blended with the next step's as far as its time says.
-// That next step is worked out without the ice that has yet to fall.
+// That next step is worked out without the ice that falls at `cutoff` or later.
 spec fn Snapshot.shows_water_of(self, scene: Scene, cutoff: F64) -> Bool {
   before = simulation.water_at(scene, @step) else return false
   after = simulation.advanced(before, scene, cutoff) else return false
@@ -61,30 +61,64 @@ proof fn frames_are_in_order(scene: Scene, number: Int) {
   claim frame_time(scene, number - 1) <= frame_time(scene, number)
 }
 
-// A splash, and the first frame that's at or after its time. That may be past the last.
-data Fall { splash: Splash, frame: i128 }
-
-// It's worked out in decimal so that a tie is exact, since `frame_time` may be just under or over.
-fn falls_of(scene: Scene) -> List<Fall> {
-  scene.splashes.map(splash => {
-    (time, duration) = written_ratio(splash.time, scene.duration)
-    frame = time.mul_int(scene.frames).div_rounded(duration, :ceiling) else panic("a scene lasts")
-    Fall { splash, frame: frame.to_i128() else panic("ice falls within a trillion durations") }
-  })
+// It's the scene's water at the latest step that isn't after this time.
+spec fn is_water_at(water: Waves, scene: Scene, time: F64) -> Bool {
+  water.step >= 0
+    and (time / water.time_step).floor().to_int() == water.step
+    and identical(simulation.water_at(scene, water.step), some(water))
 }
 
-// Ice that falls from this time on is left out of a frame's water. It's the frame's own time,
-// unless rounding has put that just after some ice that belongs to a later frame.
-fn ice_cutoff(falls: [Fall], number: Int, time: F64) -> F64 {
-  claim identical(result, time)
-    or any fall in falls { fall.frame > number and result == fall.splash.time < time }
-
-  var cutoff = time
-  for fall in falls {
-    if fall.frame > number and fall.splash.time < cutoff { cutoff = fall.splash.time }
+// It's as the previous frame left it, or else at the calm start.
+spec fn is_water_before_frame(water: Waves, scene: Scene, number: Int) -> Bool {
+  if number > 1 {
+    return is_water_at(water, scene, frame_time(scene, number - 1))
   }
 
-  cutoff
+  water.step == 0 and identical(simulation.water_at(scene, 0), some(water))
+}
+
+// Moves the water on to the latest step that isn't after this frame.
+fn advance_to_frame(edit water: Waves, scene: Scene, number: Int) {
+  require 1 <= number <= scene.frames
+  proved require is_water_before_frame(water, scene, number)
+
+  claim is_water_at(water, scene, frame_time(scene, number))
+  claim water.step <= simulation.step_at(scene.duration, water.time_step)
+
+  time = frame_time(scene, number)
+  step = simulation.step_at(time, water.time_step)
+  prove if number > 1 { water.step <= step } by {
+    frames_are_in_order(scene, number)
+    simulation.steps_are_in_order(frame_time(scene, number - 1), time, water.time_step)
+  }
+
+  // The time isn't past the scene's end, so nor is the step.
+  proof simulation.steps_are_in_order(time, scene.duration, water.time_step)
+
+  while water.step < step {
+    invariant identical(simulation.water_at(scene, water.step), some(water))
+    invariant 0 <= water.step <= step
+
+    simulation.advance(edit water, scene)
+  }
+}
+
+// A frame that falls between two steps gets a blend of them, since the nearest step would make the
+// waves judder. The later step leaves out the ice from the cutoff on, or its waves would show
+// early.
+fn blended_snapshot(water: Waves, scene: Scene, time: F64, take ice: FrameIce) -> Snapshot {
+  proved require is_water_at(water, scene, time)
+
+  claim identical(result.time, time) and result.step == water.step
+  claim result.shows_water_of(scene, ice.cutoff)
+
+  var next = copy water
+  simulation.advance(edit next, scene, ice.cutoff)
+  steps = time / water.time_step
+  share = steps - steps.floor()
+  heights = water.heights.map((spot, height) => height + share * (next.heights.at(spot) - height))
+  prove is_blend(heights, water.heights, next.heights, share)
+  Snapshot { time, step: water.step, heights, fallen: ice.fallen }
 }
 
 // A claim can't name the calls of a closure, so each frame is handed over here.
@@ -92,14 +126,12 @@ fn hand_over<E>(number: Int, snapshot: Snapshot, show: fn(Int, Snapshot) fails E
   show(number, snapshot)
 }
 
-// A frame that falls between two steps gets a blend of them, since the nearest step would make the
-// waves judder. Ice that falls after the frame is left out of the later step, or it would show
-// early.
+// Plays the scene, and shows each frame in turn.
 pub fn for_each_frame<E>(scene: Scene, show: fn(Int, Snapshot) fails E) {
   // Each frame has the same water that the markers measured, at the frame's own time.
   claim before hand_over(number, snapshot, _) {
     snapshot.time == frame_time(scene, number)
-      and snapshot.shows_water_of(scene, ice_cutoff(falls_of(scene), number, snapshot.time))
+      and snapshot.shows_water_of(scene, Timetable.new(scene).ice_at(number, snapshot.time).cutoff)
   }
 
   // No frame is past the end of the traces.
@@ -111,39 +143,14 @@ pub fn for_each_frame<E>(scene: Scene, show: fn(Int, Snapshot) fails E) {
   claim before hand_over(number, _, _) { number == hand_over.calls.size + 1 }
   claim if succeeds { hand_over.calls.size == scene.frames }
 
-  falls = falls_of(scene)
+  timetable = Timetable.new(scene)
   var water = Waves.calm(scene.fjord)
   for number in 1..=scene.frames {
-    invariant water.step >= 0 and identical(simulation.water_at(scene, water.step), some(water))
-    invariant if water.step > 0 {
-      number > 1
-        and water.step == simulation.step_at(frame_time(scene, number - 1), water.time_step)
-    }
+    invariant is_water_before_frame(water, scene, number)
 
+    advance_to_frame(edit water, scene, number)
     time = frame_time(scene, number)
-    step = simulation.step_at(time, water.time_step)
-    prove if water.step > 0 { water.step <= step } by {
-      frames_are_in_order(scene, number)
-      simulation.steps_are_in_order(frame_time(scene, number - 1), time, water.time_step)
-    }
-
-    // The time isn't past the scene's end, so nor is the step.
-    proof simulation.steps_are_in_order(time, scene.duration, water.time_step)
-
-    while water.step < step {
-      invariant identical(simulation.water_at(scene, water.step), some(water))
-      invariant 0 <= water.step <= step
-
-      simulation.advance(edit water, scene)
-    }
-
-    var next = copy water
-    simulation.advance(edit next, scene, cutoff: ice_cutoff(falls, number, time))
-    steps = time / water.time_step
-    share = steps - steps.floor()
-    heights = water.heights.map((spot, height) => height + share * (next.heights.at(spot) - height))
-    prove is_blend(heights, water.heights, next.heights, share)
-    fallen = falls.filter(fall => fall.frame <= number).map(fall => fall.splash)
-    hand_over(number, Snapshot { time, step, heights, fallen }, show)
+    ice = timetable.ice_at(number, time)
+    hand_over(number, blended_snapshot(water, scene, time, ice), show)
   }
 }

@@ -31,26 +31,27 @@ spec fn is_before_any_ice(scene: Scene, step: Int, time_step: F64) -> Bool {
   every splash in scene.splashes { F64(step) * time_step <= splash.time }
 }
 
-// The indexes of the splashes that come before both times.
-fn fallen_before(ice: [Splash], end: F64, cutoff: F64) -> List<Int> {
+// The indexes of the splashes that begin before both times. One that begins just at either is left
+// out, since a block pushes no water aside in the instant that it falls.
+fn splashes_under_way(ice: [Splash], end: F64, cutoff: F64) -> List<Int> {
   claim result
     == range_list(0, ice.size).filter(index => ice[index].time < end and ice[index].time < cutoff)
 
-  var fallen = List<Int>()
+  var under_way = List<Int>()
   for index, splash in ice {
-    if splash.time < end and splash.time < cutoff { fallen.push(index) }
+    if splash.time < end and splash.time < cutoff { under_way.push(index) }
   }
 
-  fallen
+  under_way
 }
 
 // Adds what each block pushed aside during the step that the water has just taken, in equal shares
-// over its footprint. `fallen` has the indexes of their splashes.
-fn drop_ice(edit water: Waves, scene: Scene, fallen: [Int]) {
+// over its footprint. `under_way` has the indexes of their splashes.
+fn drop_ice(edit water: Waves, scene: Scene, under_way: [Int]) {
   start = F64(water.step - 1) * water.time_step
   end = F64(water.step) * water.time_step
   cell_area = scene.fjord.cell_size * scene.fjord.cell_size
-  for index in fallen {
+  for index in under_way {
     splash = scene.splashes[index]
     volume = displaced_by(splash, end) - displaced_by(splash, start)
     if volume == 0.0 { continue }  // A wide block that has settled would slow every later step.
@@ -83,7 +84,7 @@ pub fn advance(edit water: Waves, scene: Scene, cutoff: F64 = F64.max_value()) {
 
   water.advance()
   end = F64(water.step) * water.time_step
-  drop_ice(edit water, scene, fallen_before(scene.splashes, end, cutoff))
+  drop_ice(edit water, scene, splashes_under_way(scene.splashes, end, cutoff))
 }
 
 // `advance` in a form that a claim can call. To a proof, it's none if `advance` doesn't return.
