@@ -1,8 +1,7 @@
 // The time axis under the charts, with a mark for each block of ice that has fallen.
 import shading { Vec2, vec2 }
-import ./layout { small_text }
 import ./palette { bright, muted }
-import ./pen { Label, Pen }
+import ./pen { Label, Pen, small_text }
 import ./scene { Scene, Splash }
 
 // From the axis's top. The marks are above the line, and the ticks and their labels below it.

@@ -1,21 +1,35 @@
 // One marker's chart: its badge, its name, its trace and its readings.
-import shading { Rgb, Vec2, vec2 }
+import shading { Vec2, vec2 }
 import ./axis { Axis, tick_label_room }
-import ./layout { margin, number_room, small_text }
-import ./palette { bright, faint, marker_color, muted, night, panel }
-import ./pen { Area, Label, Pen }
+import ./layout { margin }
+import ./palette { bright, faint, marker_color, muted, panel }
+import ./pen { Area, Label, Pen, number_room, small_text }
 import ./report
 import ./scales { Scales }
 import ./scene { Scene }
 import ./simulation { Survey, Trace }
+import ./symbols { badge_radius, draw_badge, ring_radius }
 
-const name_indent: F32 = 30.0
+// The badge's ring is against the chart's left side, and the name follows it after a gap.
+const name_indent = 2.0 * ring_radius + 10.0
+
 const reading_room = 8.0 * small_text + number_room
 const arrival_caption_room = 14.0 * small_text
 const arrival_room = arrival_caption_room + number_room
 
 // The panel is this much larger than the plot on every side, to hold the dot at the trace's end.
 const panel_padding: F32 = 4.0
+
+// How far each part is from the top of a chart that has a heading. The heading is as high as the
+// badge, and two lines of readings go under that, beside the plot.
+const heading_drop = badge_radius
+const plot_drop = heading_drop + 10.5
+const first_reading_drop = 2.0 * badge_radius + small_text
+const second_reading_drop = first_reading_drop + small_text + 5.0
+
+// It leaves a gap under the second reading. Charts beside a screen's map may be too narrow for a
+// row, so a screen has to have room for `most_markers` of this height.
+pub const least_height_with_heading = second_reading_drop + small_text / 2.0 + 2.0
 
 pub data Chart {
   scene: read Scene,
@@ -37,9 +51,13 @@ data Places {
 }
 
 // A chart has its name and its arrival above its plot if it's high enough, which makes the plot
-// longer. A narrow chart has to be that high.
+// longer.
 fn Chart.places(self) -> Places {
-  if @area.size().y >= 50.0 { @places_under_heading() } else { @places_in_a_row() }
+  if @area.size().y >= least_height_with_heading {
+    @places_under_heading()
+  } else {
+    @places_in_a_row()
+  }
 }
 
 // For the scale's labels and marks, to the left of the panel.
@@ -50,7 +68,7 @@ fn Chart.places_in_a_row(self) -> Places {
   (name_left, right_side, middle) = (low.x + name_indent, high.x - arrival_room, @area.center().y)
   name_room = 20.0 * small_text + 6.0
   Places {
-    badge: vec2(low.x + 10.0, middle),
+    badge: vec2(low.x + ring_radius, middle),
     name: vec2(name_left, middle - 6.0),
     name_room,
     height: vec2(name_left, middle + 9.0),
@@ -66,32 +84,18 @@ fn Chart.places_in_a_row(self) -> Places {
 fn Chart.places_under_heading(self) -> Places {
   Area { low, high } = @area
   Places {
-    badge: low + vec2(10.0, 12.0),
-    name: low + vec2(name_indent, 11.5),
+    badge: low + vec2(ring_radius, heading_drop + 0.5),
+    name: low + vec2(name_indent, heading_drop),
     name_room: @area.size().x - name_indent - arrival_room - 8.0,
-    height: low + vec2(0.0, 31.0),
-    highest: low + vec2(0.0, 44.0),
-    arrival: vec2(high.x - arrival_room, low.y + 11.5),
+    height: low + vec2(0.0, first_reading_drop),
+    highest: low + vec2(0.0, second_reading_drop),
+    arrival: vec2(high.x - arrival_room, low.y + heading_drop),
     // Half of the axis's last label is past the plot's end, and may use the frame's margin.
     plot: Area {
-      low: low + vec2(reading_room + @gutter(), 22.0),
+      low: low + vec2(reading_room + @gutter(), plot_drop),
       high: high - vec2(tick_label_room / 2.0 - margin, 1.0),
     }.widened(-panel_padding),
   }
-}
-
-// A marker's number in a ring, which fills once the waves have arrived.
-pub fn draw_badge(edit pen: Pen, index: Int, center: Vec2, has_arrived: Bool) {
-  paint = marker_color(index)
-  pen.disc(center, 11.5, night)
-  pen.disc(center, 10.0, paint)
-  if not has_arrived { pen.disc(center, 8.0, night) }
-  ink = if has_arrived { night } else { paint }
-  pen.write(badge_label(index, center, ink))
-}
-
-fn badge_label(index: Int, center: Vec2, paint: Rgb) -> Label {
-  Label("{index + 1}", center, 9.0, room: 2.0 * small_text, paint).centered()
 }
 
 // The time axis that goes under this chart.

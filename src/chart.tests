@@ -1,5 +1,7 @@
+import shading { Rgb }
 import ./canvas { Canvas }
 import ./exhibit { Exhibit, Numbers, touched_by }
+import ./palette { night }
 import ./samples { cove, spot }
 import ./screen { Screen }
 
@@ -21,10 +23,6 @@ test "an arrival's time, printed or drawn, is nearer to its own step than to any
   expect (seconds / time_step).is_near(F64(step), 0.500001)
   printed = report.summary(cove.scene(), Survey { time_step, traces: [trace] })
   expect printed.contains("arrives at {drawn} (step {step})")
-}
-
-test "the number in a badge is never smaller than small text, up to 12" {
-  expect badge_label(each(0..12), vec2(0.0, 0.0), night).size >= small_text
 }
 
 // These have low charts in a row, low ones under a heading, and high ones.

@@ -15,6 +15,7 @@ import ./report
 import ./scales { Scales }
 import ./scene { Scene }
 import ./simulation { Survey }
+import ./symbols { draw_badge, draw_iceberg }
 
 const clock_room: F32 = 128.0
 
@@ -71,26 +72,10 @@ pub fn Display.frame(self, snapshot: Snapshot) -> Canvas {
   for splash in snapshot.fallen { draw_iceberg(edit pen, @layout.place_of(splash.spot())) }
   for index, marker in @scene.markers {
     has_arrived = @survey.traces[index].arrival_by(snapshot.step) is not none
-    chart.draw_badge(edit pen, index, @layout.place_of(marker.spot()), has_arrived)
+    draw_badge(edit pen, index, @layout.place_of(marker.spot()), has_arrived)
     @chart(index).draw(edit pen, snapshot.step)
   }
 
   if @axis() is some(axis) { axis.draw(edit pen, snapshot.fallen) }
   pen.canvas
-}
-
-fn draw_iceberg(edit pen: Pen, center: Vec2) {
-  for (thickness, paint) in [(F32(7.0), night), (F32(5.0), bright)] {
-    corners = [
-      vec2(-4.0, 3.0),
-      vec2(-1.0, -4.0),
-      vec2(1.0, 0.0),
-      vec2(3.0, -1.0),
-      vec2(5.0, 3.0),
-      vec2(-4.0, 3.0),
-    ]
-    for index in 1..corners.size {
-      pen.line(center + corners[index - 1], center + corners[index], thickness, paint)
-    }
-  }
 }

@@ -39,7 +39,8 @@ fn check_labels(exhibit: Exhibit, screen: Screen) {
   cells = vec2(F32(exhibit.columns), F32(exhibit.rows))
   expect (map.size() - cells * layout.map.pixels_per_cell).max_abs_component() <= 0.501
   labels = display.labels(exhibit.snapshot(7))
-  areas = [map.widened(11.5 * layout.unit + 0.5)] + labels.map(label => ink_of(label, layout.unit))
+  areas = [map.widened(symbols.badge_radius * layout.unit + 0.5)]
+    + labels.map(label => ink_of(label, layout.unit))
   whole = Area { low: vec2(0.0, 0.0), high: vec2(F32(screen.width), F32(screen.height)) }
   for index, area in areas {
     expect holds(whole, area)
@@ -97,7 +98,7 @@ test "no pixel of a screen is in two of its parts, and none of them runs off the
     touched_by(layout, (edit pen) => {
       pen.canvas.rectangle(map_area(layout).low, map_area(layout).high, bright)
       for index, marker in scene.markers {
-        chart.draw_badge(edit pen, index, layout.place_of(marker.spot()), true)
+        draw_badge(edit pen, index, layout.place_of(marker.spot()), true)
         draw_iceberg(edit pen, layout.place_of(marker.spot()))
       }
     }),
@@ -130,7 +131,7 @@ fn check_corners(scene: Scene, layout: Layout) {
     place = layout.place_of(cell)
     corner = (place * layout.unit).map(value => value.floor() - F32(reach))
     touched = touched_by(patch, (edit pen) => {
-      chart.draw_badge(edit pen, 11, place - corner / layout.unit, true)
+      draw_badge(edit pen, 11, place - corner / layout.unit, true)
       draw_iceberg(edit pen, place - corner / layout.unit)
     })
 

@@ -5,6 +5,7 @@ import ./grid { Spot }
 import ./map_view { MapSize }
 import ./pen { Area }
 import ./scene { Scene }
+import ./symbols { symbol_reach }
 
 // From the least that can be read up to an 8K screen, which takes some gigabytes of memory.
 pub type Width = Int where 320 <= it <= 7680
@@ -19,14 +20,9 @@ pub const gap_under_legend: F32 = 5.0
 const chart_height: F32 = 48.0
 const axis_height: F32 = 28.0  // with the margin below it
 
-// A badge or a block of ice can stick out of the map by this much.
-pub const map_clearance: F32 = 13.0
-
-// The least size of text, which is also the width of each of its characters.
-pub const small_text: F32 = 8.0
-
-// Enough for seven digits of small text, with a point or a sign, and a unit.
-pub const number_room = 10.0 * small_text
+// A badge or a block of ice can stick out of the map by this much. What's added is for its
+// soft edge, which is half a pixel, or 1.5 units in the narrowest frame.
+pub const map_clearance = symbol_reach + 1.5
 
 pub data Layout {
   width: Size,   // in pixels

@@ -1,9 +1,9 @@
 // Says how to read the map: a bar for its distances, and a key to its colors.
 import shading { Rgb, Vec2, vec2 }
-import ./layout { Layout, number_room, small_text }
+import ./layout { Layout }
 import ./map_view
 import ./palette { bright, muted }
-import ./pen { Area, Label, Pen }
+import ./pen { Area, Label, Pen, number_room, small_text }
 import ./report
 import ./scales { Scales }
 

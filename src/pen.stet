@@ -13,6 +13,12 @@ pub fn Area.widened(self, by: F32) -> Area {
   Area { low: @low - vec2(by, by), high: @high + vec2(by, by) }
 }
 
+// The least size of text, which is also the width of each of its characters.
+pub const small_text: F32 = 8.0
+
+// Enough for seven digits of small text, with a point or a sign, and a unit.
+pub const number_room = 10.0 * small_text
+
 // A line of text. It starts at its left end, halfway up its capitals, which are `size` high.
 pub data Label { text: Text, start: Vec2, size: F32, width: F32, paint: Rgb }
 

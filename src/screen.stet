@@ -3,10 +3,10 @@ import shading { Vec2, vec2 }
 import ./grid { Spot }
 import ./layout {
   Layout, gap_under_legend, header_height, legend_line_height, map_clearance, margin,
-  room_under_charts, small_text,
+  room_under_charts,
 }
 import ./map_view { MapSize }
-import ./pen { Area }
+import ./pen { Area, small_text }
 import ./scene { Scene }
 
 type Side = Int where 480 <= it <= 4096
@@ -37,8 +37,10 @@ pub const most_markers = 12
 // 1920x1080 is 1280 by 720 of them.
 const shorter_side = 90.0 * small_text
 
-// It's higher than the header's middle, to stay clear of a badge on the map's top row.
-const title_middle: F32 = 21.0
+// It's higher than the header's middle, to stay clear of a badge on the map's top row. The
+// title's letters reach `title_descent` below it, if they have accents under them.
+const title_middle = header_height - map_clearance - title_descent
+const title_descent: F32 = 14.0
 
 // The longest key, and the bar's longest label.
 const legend_width_without_bar: F32 = 610.0
