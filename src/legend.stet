@@ -16,6 +16,18 @@ const bar_height: F32 = 4.0
 const near: F32 = 5.0
 const apart: F32 = 14.0
 
+fn text_width(text: Str) -> F32 { label(text, vec2(0.0, 0.0)).width }
+
+// The two halves of the key that `Legend.new` lays out. The depths have the longest numbers.
+const depths_width = text_width("depth") + small_text + 2.0 * (number_room + near) + ramp_width
+const waves_width = text_width("crest") + text_width("trough") + 2.0 * (apart + swatch_width + near)
+
+// Between the bar's label and the key, when they share a line.
+const least_gap: F32 = 21.0
+
+// What a line needs after the bar's end, if the key is to go on it too.
+pub const legend_width_without_bar = near + number_room + least_gap + depths_width + waves_width
+
 pub type Legend {
   scales: Scales,
   bar: Area,

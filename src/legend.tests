@@ -79,6 +79,16 @@ test "each of the key's labels is next to its own color" {
     == "20 m depth 10 m [ramp] 40 m [light] crest [dark] trough"
 }
 
+test "with the longest numbers, a legend takes just the width that a screen allows for" {
+  layout = Layout.of_width(samples.cove.scene(), 960)
+  scales = Scales { height: 1.0, ticks: [], bar: 1e9, shallowest: 1234.567, deepest: 1e9 }
+  legend = Legend.new(layout, scales, cell_size: 1e9)
+  [bar_label, .., first_in_key] = legend.labels else panic("a legend has labels")
+  after_bar = bar_label.start.x + bar_label.width - legend.bar.high.x
+  key_width = layout.key_end.x - first_in_key.start.x
+  expect (after_bar + least_gap + key_width - legend_width_without_bar).abs() < 0.001
+}
+
 test "the trough's color has a border all round, even on the smallest screens" {
   scene = scene_of(["...", "..."], [], [spot(0, 0)], 1)
   layout = Screen { width: 480, height: each(480..490) }.layout_for(scene)

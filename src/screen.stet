@@ -5,6 +5,7 @@ import ./layout {
   Layout, gap_under_legend, header_height, legend_line_height, map_clearance, margin,
   room_under_charts,
 }
+import ./legend { legend_width_without_bar }
 import ./map_view { MapSize }
 import ./pen { Area, small_text }
 import ./scene { Scene }
@@ -41,9 +42,6 @@ const shorter_side = 90.0 * small_text
 // title's letters reach `title_descent` below it, if they have accents under them.
 const title_middle = header_height - map_clearance - title_descent
 const title_descent: F32 = 14.0
-
-// The longest key, and the bar's longest label.
-const legend_width_without_bar: F32 = 610.0
 
 // The charts take this much, and no more unless the map can't use it. The last two leave the map
 // three fifths of the longer side of 1920x1080.

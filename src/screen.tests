@@ -1,3 +1,4 @@
+import ./chart { least_height_with_heading }
 import ./samples { scene_of, spot }
 
 const wide = Screen { width: 1920, height: 1080 }
@@ -17,6 +18,11 @@ test "the charts go below a long map and beside a high one, or wherever there's 
   expect has_charts_beside(wide.layout_for(pool(10, 10, 1)))
   expect not has_charts_beside(tall.layout_for(pool(10, 10, 12)))
   expect has_charts_beside(tall.layout_for(pool(5, 32, 12)))
+}
+
+test "twelve charts beside the map each have room for a heading" (screen: Screen) {
+  layout = screen.with_charts_beside(pool(1, 70, most_markers))
+  expect layout.first_chart.size().y >= least_height_with_heading
 }
 
 test "with no charts, the map is in the middle" {
