@@ -176,7 +176,7 @@ pub fn Chart.labels(self, step: Int) -> List<Label> {
     @scale_label("-", vec2(scale_right, plot.high.y - 2.0)),
   ]
   labels += reading(height, "height", report.signed_meters(trace.heights[step]))
-  labels + reading(highest, "highest", report.meters(trace.highest_by(step)))
+  labels + reading(highest, "highest", report.highest_meters(trace.highest_by(step)))
 }
 
 // A caption and a time.

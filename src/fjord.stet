@@ -1,26 +1,9 @@
 // The designer's map: where the shores are, and how deep the water is.
-import big { Integer }
 import ./grid { Grid, Spot }
 
 // A length, a time or a volume. The range is far wider than any fjord needs, and keeps the
 // arithmetic clear of overflow and of division by zero.
 pub type Measure = F64 where 0.001 <= it <= 1e9, "must be from 0.001 to 1000000000"
-
-// The digits that the designer wrote, and their power of ten.
-pub fn as_written(number: F64) -> (Int, Int) {
-  number.decimal_digits() else panic("a scene's numbers are finite")
-}
-
-// Two whole numbers that are to each other just as these are in the designer's decimals.
-pub fn written_ratio(first: F64, second: F64) -> (Integer, Integer) {
-  (first_digits, first_exponent) = as_written(first)
-  (second_digits, second_exponent) = as_written(second)
-  (ten, least_exponent) = (Integer.from_int(10), min(first_exponent, second_exponent))
-  (
-    ten.pow(first_exponent - least_exponent).mul_int(first_digits),
-    ten.pow(second_exponent - least_exponent).mul_int(second_digits),
-  )
-}
 
 // Rock and glacier are both land. Depths are in meters.
 pub type Terrain = rock | glacier | water(depth: Measure) | sea(depth: Measure)

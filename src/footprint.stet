@@ -1,5 +1,6 @@
 // Finds a splash's footprint: the cells of water that share its volume.
-import ./fjord { Fjord, Measure, written_ratio }
+import ./decimals { written_ratio }
+import ./fjord { Fjord, Measure }
 import ./grid { Spot }
 
 pub type Radius = F64 where 0.0 <= it <= 1e9, "must be from 0 to 1000000000"

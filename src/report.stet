@@ -19,7 +19,8 @@ pub fn seconds(time: F64, time_step: F64) -> Text { "{rounded(time, grain: time_
 // In meters. A height that's less than this reads as none.
 const least_height = 0.0005
 
-pub fn meters(height: F64) -> Text {
+// For a marker's highest, which reads 0 m while only the grid's faint ripple has reached it.
+pub fn highest_meters(height: F64) -> Text {
   if height.abs() < least_height { "0 m" } else { "{rounded(height)} m" }
 }
 
@@ -41,7 +42,7 @@ pub fn summary(scene: Scene, survey: Survey) -> Text {
   var text = "Time step: {rounded(survey.time_step)} s\n"
   for index, trace in survey.traces {
     name = printf.replace_control_chars(scene.markers[index].name)
-    highest = meters(trace.highest_by(trace.heights.size - 1))
+    highest = highest_meters(trace.highest_by(trace.heights.size - 1))
     text.add("{name}: {arrival_in_words(trace, survey.time_step)}, highest {highest}\n")
   }
 

@@ -1,6 +1,7 @@
 // Chooses the scales that every frame of a scene shares. A round number is 1, 2 or 5 times a power
 // of ten.
-import ./fjord { Fjord, Measure, as_written }
+import ./decimals { as_written, first_digit_only }
+import ./fjord { Fjord, Measure }
 import ./grid { Spot }
 import ./scene { Scene }
 import ./simulation { Survey, Trace }
@@ -60,11 +61,12 @@ fn ticks_over(duration: Measure) -> List<F64> {
     .filter(time => time <= duration)
 }
 
-// The quarter is worked out in decimal, so that a tie is exact. Only its first digit matters.
+// A quarter of the side is worked out in decimal, as 25 hundredths, so that a tie is exact. A round
+// number has just one digit, so the rest are dropped before binary can round them up to a tie.
 fn bar_length(cell_size: Measure, cells: Size) -> F64 {
   (digits, exponent) = as_written(cell_size)
-  hundredths = "{i128(digits) * i128(cells) * 25}"
-  greatest_round_to(F64.from_decimal(Int(hundredths[0] - '0'), exponent + hundredths.size - 3))
+  (quarter_digits, quarter_exponent) = (i128(digits) * i128(cells) * 25, exponent - 2)
+  greatest_round_to(first_digit_only(quarter_digits, quarter_exponent))
 }
 
 fn shallowest_water(fjord: Fjord) -> Measure {

@@ -1,5 +1,5 @@
 // Decides which ice has fallen by each frame.
-import ./fjord { written_ratio }
+import ./decimals { written_ratio }
 import ./scene { Scene, Splash }
 
 // A splash, and the first frame that's at or after its time. That may be past the last.
