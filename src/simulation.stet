@@ -233,14 +233,6 @@ pub proof fn no_wave_crosses_land(scene: Scene, step: Int, spot: Spot) {
   }
 }
 
-spec fn are_flat_where_cut_off(scene: Scene, traces: [List<F64>]) -> Bool {
-  traces.size == scene.markers.size and every index, marker in scene.markers {
-    if is_cut_off(scene, marker.spot()) {
-      every height in traces[index] { height == 0.0 }
-    }
-  }
-}
-
 fn record_heights(edit traces: [List<F64>], scene: Scene, water: Waves) {
   require traces.size == scene.markers.size
 
@@ -253,7 +245,7 @@ fn record_heights(edit traces: [List<F64>], scene: Scene, water: Waves) {
 
 // Each marker's height at every step of the scene.
 fn marker_heights(scene: Scene) -> List<List<F64>> {
-  claim are_flat_where_cut_off(scene, result)
+  claim result.size == scene.markers.size
   claim every index, marker in scene.markers { follows_water(result[index], scene, marker.spot()) }
   claim every heights in result {
     heights.size == step_at(scene.duration, waves.time_step(scene.fjord)) + 1
@@ -265,16 +257,9 @@ fn marker_heights(scene: Scene) -> List<List<F64>> {
   loop {
     invariant 0 <= water.step <= last_step
     invariant identical(water_at(scene, water.step), some(water))
-    invariant are_flat_where_cut_off(scene, traces)
     invariant every heights in traces { heights.size == water.step }
     invariant every index, marker in scene.markers {
       follows_water(traces[index], scene, marker.spot())
-    }
-
-    invariant every region: Set<Spot> {
-      if scene.fjord.seals(region) and gets_no_ice(scene, region) {
-        water.shelters(scene.fjord, region)
-      }
     }
 
     record_heights(edit traces, scene, water)
@@ -297,7 +282,8 @@ pub fn survey(scene: Scene) -> Survey {
     trace.heights.size == step_at(scene.duration, result.time_step) + 1
   }
 
-  // A marker in a sealed lake never moves, and never reports an arrival.
+  // A marker in a sealed lake never moves, and never reports an arrival. Its trace follows the
+  // water, which `water_at` says is flat there.
   claim every index, marker in scene.markers {
     if is_cut_off(scene, marker.spot()) {
       result.traces[index].arrival is none
