@@ -1,6 +1,6 @@
 // Draws a whole frame: the title and the clock, the map and its legend, and a chart for each
 // marker.
-import shading { Vec2, vec2 }
+import shading { vec2 }
 import ./axis { Axis }
 import ./canvas { Canvas }
 import ./chart { Chart }

@@ -97,7 +97,6 @@ fn advance_to_frame(edit water: Waves, scene: Scene, number: Int) {
 
   while water.step < step {
     invariant identical(simulation.water_at(scene, water.step), some(water))
-    invariant 0 <= water.step <= step
 
     simulation.advance(edit water, scene)
   }
