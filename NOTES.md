@@ -40,26 +40,20 @@
 
 ## Other rules that a user would notice
 - Sizes, depths, volumes, periods, the duration and the arrival height must be from 0.001 to a
-  billion. A splash's time and radius are from 0 to a billion. A splash after the scene's end never
-  happens.
-- A wide splash goes around a rock, or the tip of a spit, only if the way around is within its radius.
-- A tie with a splash's radius goes by the decimals in the scene: with cells of 0.1 m, a radius of
-  0.3 m reaches the third cell.
-- A number with over 15 significant digits may be rounded as it's read, before any tie is judged.
+  billion. A splash's time is from 0 to a billion. A splash after the scene's end never happens.
+- A tie with a splash's radius or with a round number goes by the decimals in the scene. With cells
+  of 0.1 m, a radius of 0.3 m reaches the third cell, and 20 cells get a bar of 0.5 m. A number with
+  over 15 significant digits may be rounded as it's read, before any tie is judged.
 - A scene is refused if it has an unknown field, rows of unequal width or no water. It may have no
   splashes or no markers.
 - The time step lets a wave cross 0.65 of a cell in the deepest water.
-- Step 0 is the calm start. The last frame is at the scene's end, and no arrival is after that.
-  A frame that falls between two steps shows a blend of them, without the ice that has yet to fall.
-- Only the open sea takes energy from the waves, so a closed basin never calms down. Its damping
-  builds up over 16 cells from the nearest other water, counted by sea and never across land. A
-  thinner sea lets waves out only at the map's edge, and even there it echoes those that meet it at a
-  slant.
-- The waves are linear: they never break, and a trough may be lower than the bed.
+- Step 0 is the calm start, and no arrival is after the scene's end.
+- A frame that falls between two steps shows a blend of them, without the ice that has yet to fall.
+- The sea's damping builds up over 16 cells from the nearest other water, counted by sea and never
+  across land. A thinner sea at the map's edge lets most of a wave out only if it comes head on.
 - A time is printed and drawn with three significant digits, or as many more as it takes to tell one
   step from the next.
 - The water's shading is scaled to the arrival height.
-- A tie with a round number goes by the decimals in the scene: 20 cells of 0.1 m get a bar of 0.5 m.
 - Where the ticks' labels would crowd, only every second or third tick has one. The axis's end is
   labelled with the duration if there's room.
 - On a screen, the charts go below the map if that leaves it just as large as beside. They grow into
@@ -73,8 +67,7 @@
   then the thin seas by their first cells, reading row by row. A splash's warning for being too
   quick comes just before its warning for falling in the open sea.
 - A splash that's too quick is warned of even if it falls after the scene's end. A marker that water
-  joins to it counts even if the waves don't get there in time. Waves of exactly ten cells aren't
-  too quick.
+  joins to it counts even if the waves don't get there in time.
 - On a map with more cells than the frame has pixels, a thin strip of land may not show, though it
   still stops the waves.
 - The hills and the ice are decoration, and don't affect the waves.
